@@ -1,0 +1,120 @@
+// Where the tank's nitrogen is, and the record of how it came and went. Other modules can only
+// shift nitrogen between pools, or take it across the tank's edge by a recorded route.
+
+const litres = 40
+
+// An amount of nitrogen.
+pub type Micrograms = Int where it >= 0
+
+// Micrograms of nitrogen in a litre of water.
+pub type Level = Int where it >= 0
+
+pub type Percent = Int where 0 <= it <= 100
+
+pub table Pool   | label: Str = name {
+  ammonia
+  nitrite
+  nitrate
+  ammonia_eaters | "ammonia eaters"
+  nitrite_eaters | "nitrite eaters"
+  fish
+  meals          | "undigested food"
+  muck
+  algae
+  plants
+}
+
+pub table WayIn | label: Str {
+  feeding       | "food"
+  new_fish      | "new fish"
+  new_plants    | "new plants"
+  starter       | "starter bacteria"
+  dust          | "bacteria from the air"
+}
+
+pub table WayOut | label: Str {
+  water_change   | "water changes"
+  vacuuming      | "vacuuming"
+  scrubbing      | "scrubbing"
+  dead_fish      | "dead fish"
+  gas            | "gas from the gravel"
+}
+
+pub type Entry = entered(WayIn, Micrograms) | left(WayOut, Micrograms)
+
+// What the fish feel, and what a test strip measures.
+pub data Water { ammonia: Level = 0, nitrite: Level = 0, nitrate: Level = 0 }
+
+spec fn gain(entry: Entry) -> Int {
+  match entry {
+    :entered(_, amount) => amount
+    :left(_, amount) => -amount
+  }
+}
+
+pub type Tank { pub readonly pools: [Micrograms; 10], pub readonly record: List<Entry> }
+  // The tank holds exactly what the record says came in, less what it says went out.
+  claim @pools.sum() == @record.sum(entry => gain(entry))
+  // The record is only ever added to.
+  claim every method {
+    @record.size >= (old @record).size and @record[..(old @record).size] == old @record
+  }
+
+pub fn Tank.new() -> Tank { Tank { pools: [0; 10], record: [] } }
+
+pub fn Tank.amount(self, pool: Pool) -> Micrograms { @pools[Int(pool)] }
+
+pub fn Tank.water(self) -> Water {
+  Water {
+    ammonia: @amount(:ammonia) / litres,
+    nitrite: @amount(:nitrite) / litres,
+    nitrate: @amount(:nitrate) / litres,
+  }
+}
+
+pub fn Tank.add(edit self, way: WayIn, pool: Pool, amount: Micrograms) {
+  claim @record == old @record + [Entry.entered(way, amount)]
+
+  @pools[Int(pool)] += amount
+  @record.push(:entered(way, amount))
+}
+
+pub fn Tank.remove(edit self, way: WayOut, pool: Pool, amount: Micrograms) {
+  require amount <= @amount(pool)
+  claim @record == old @record + [Entry.left(way, amount)]
+
+  @pools[Int(pool)] -= amount
+  @record.push(:left(way, amount))
+}
+
+pub fn Tank.shift(edit self, from: Pool, to: Pool, amount: Micrograms) {
+  require amount <= @amount(from)
+
+  @pools[Int(from)] -= amount
+  @pools[Int(to)] += amount
+}
+
+// Rounds down to a whole microgram.
+pub fn Tank.part(self, pool: Pool, percent: Percent) -> Micrograms { @amount(pool) * percent / 100 }
+
+pub fn Tank.remove_part(edit self, way: WayOut, pool: Pool, percent: Percent) {
+  @remove(way, pool, @part(pool, percent))
+}
+
+// Tap water holds no nitrogen, so refilling adds none.
+pub fn Tank.change_water(edit self, percent: Percent) {
+  // The same part of everything dissolved goes, to within a microgram, and nothing else does.
+  claim every pool: Pool {
+    spec before = (old self).amount(pool)
+    spec removed = before - @amount(pool)
+    if pool is :ammonia | :nitrite | :nitrate {
+      100 * removed <= percent * before < 100 * (removed + 1)
+    } else {
+      removed == 0
+    }
+  }
+
+  @remove_part(:water_change, :ammonia, percent)
+  @remove_part(:water_change, :nitrite, percent)
+  @remove_part(:water_change, :nitrate, percent)
+}

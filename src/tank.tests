@@ -1,0 +1,28 @@
+fn Tank.with_everywhere(amount: Micrograms) -> Tank {
+  var tank = Tank.new()
+  for pool in Pool.all { tank.add(:feeding, pool, amount) }
+  tank
+}
+
+expect Tank.new().pools.size == Pool.all.size
+expect Tank.new().water() == Water {}
+
+test "changing a quarter of the water takes a quarter of what's dissolved, and records it" {
+  var tank = Tank.with_everywhere(40_000)
+  tank.change_water(25)
+  expect tank.water() == Water { ammonia: 750, nitrite: 750, nitrate: 750 }
+  expect tank.amount(:ammonia_eaters) == 40_000 and tank.amount(:muck) == 40_000
+  expect tank.record.last_items(3).all(entry => entry == :left(:water_change, 10_000))
+}
+
+test "changing all of the water leaves nothing dissolved" {
+  var tank = Tank.with_everywhere(each(0, 1, 99, 123_457))
+  tank.change_water(100)
+  expect tank.amount(each(Pool.ammonia, Pool.nitrite, Pool.nitrate)) == 0
+}
+
+test "a shift inside the tank keeps the total and isn't recorded" {
+  var tank = Tank.with_everywhere(10)
+  tank.shift(each(Pool.all), each(Pool.all), 7)
+  expect tank.pools.sum() == 100 and tank.record.size == 10
+}
