@@ -1,0 +1,130 @@
+// The invented fish: how they eat, what bad water does to them, and how they show it.
+import ./tank { Level, Micrograms, Water }
+
+// `appetite` is in pinches a day. `hardiness` is a percentage of what an average fish can stand.
+pub table Species | dollars: Int | appetite: Int | hardiness: Int | body: Micrograms {
+  glimmerpip      | 2            | 1             | 200            | 10_000
+  mudwhisker      | 3            | 2             | 130            | 30_000
+  emberfin        | 4            | 2             | 100            | 30_000
+  moonveil        | 12           | 4             | 50             | 70_000
+}
+
+// An average fish is distressed when a poison reaches its `limit`.
+pub table Poison | limit: Level {
+  ammonia        | 500
+  nitrite        | 400
+  nitrate        | 20_000
+}
+
+// How a fish looks in the morning. It looks the same all day, whatever is done to the water.
+pub type Health = well | mending | distressed(Poison) | dying(Poison)
+pub type Belly = fed | hungry | starving
+pub type Death = poisoned(Poison) | starved
+
+// A night at a fish's limit adds 100 to its strain, and one at twice its limit adds 200.
+const dying_strain = 600
+const deadly_strain = 900
+const nightly_healing = 150
+
+// A day without food adds 100 to a fish's hunger, and a full meal takes 50 away.
+const hungry_hunger = 200
+const starving_hunger = 600
+const deadly_hunger = 1_000
+
+pub type Fish {
+  pub readonly name: Text,
+  pub readonly species: Species,
+  pub readonly nights: Size = 0,  // spent in the tank
+  pub readonly health: Health = :well,
+  pub readonly is_hiding: Bool = false,
+  strain: Size = 0,
+  hunger: Size = 0,
+  eaten: Size = 0,  // pinches today
+}
+
+pub fn Fish.new(take name: Text, species: Species) -> Fish { Fish { name, species } }
+
+fn Poison.level(self, water: Water) -> Level {
+  match self {
+    :ammonia => water.ammonia
+    :nitrite => water.nitrite
+    :nitrate => water.nitrate
+  }
+}
+
+// The poison's level, as a percentage of the species' limit.
+fn Species.dose(self, poison: Poison, water: Water) -> Size {
+  10_000 * poison.level(water) / (poison.limit * @hardiness)
+}
+
+// The poison that hurts this species most, or none if it can live in this water.
+pub fn Species.worst_poison(self, water: Water) -> Poison? {
+  var worst = Poison.ammonia
+  if @dose(:nitrite, water) > @dose(worst, water) { worst = :nitrite }
+  if @dose(:nitrate, water) > @dose(worst, water) { worst = :nitrate }
+  if @dose(worst, water) >= 100 { worst } else { none }
+}
+
+pub fn Fish.belly(self) -> Belly {
+  if @hunger >= starving_hunger {
+    :starving
+  } else if @hunger >= hungry_hunger {
+    :hungry
+  } else {
+    :fed
+  }
+}
+
+pub fn Fish.is_in_trouble(self) -> Bool {
+  @health is :distressed(_) | :dying(_) or @belly() is :starving
+}
+
+// How many more pinches it would eat today.
+pub fn Fish.room(self) -> Int {
+  if @is_hiding { 0 } else { @species.appetite - @eaten }
+}
+
+// Shares pinches out one at a time, to the hungriest first. Returns how many were eaten.
+pub fn share_food(edit school: [Fish], pinches: Size) -> Size {
+  claim result <= pinches
+
+  for served in 0..pinches {
+    at = school.find_max_by(fish => (fish.room() > 0, fish.hunger, -fish.eaten)) else return served
+    if school[at].room() <= 0 { return served }
+    school[at].eaten += 1
+  }
+
+  pinches
+}
+
+// Returns what killed the fish, if it doesn't live through the night. A fish that's had a fright
+// hides all the next day.
+pub fn Fish.sleep(edit self, water: Water, had_fright: Bool) -> Death? {
+  // Water only kills a fish that looked as if it was dying all through the day before.
+  claim if result is some(:poisoned(_)) { old @health is :dying(_) }
+  claim if result is some(:starved) { (old self).belly() is :starving }
+
+  // However ill a fish is, it isn't killed by clean water.
+  claim if water.ammonia < 250 and water.nitrite < 200 and water.nitrate < 10_000 {
+    result is not some(:poisoned(_))
+  }
+
+  was_dying = @health is :dying(_)
+  was_starving = @belly() is :starving
+  @nights += 1
+  @is_hiding = had_fright
+  @hunger = max(@hunger + 100 - 150 * @eaten / @species.appetite, 0)
+  @eaten = 0
+
+  if @species.worst_poison(water) is some(poison) {
+    @strain += @species.dose(poison, water)
+    if was_dying and @strain >= deadly_strain { return :poisoned(poison) }
+    @strain = min(@strain, deadly_strain)
+    @health = if @strain >= dying_strain { :dying(poison) } else { :distressed(poison) }
+  } else {
+    @strain = max(@strain - nightly_healing, 0)
+    @health = if @strain > 0 { :mending } else { :well }
+  }
+
+  if was_starving and @hunger >= deadly_hunger { :starved } else { none }
+}

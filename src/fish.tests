@@ -1,0 +1,66 @@
+const foul = Water { ammonia: 1_000_000 }
+
+fn Fish.eat_and_sleep(edit self, water: Water) -> Death? {
+  @eaten = @species.appetite
+  @sleep(water, false)
+}
+
+test "even the foulest water gives a day's warning" {
+  var fish = Fish.new("Pip", each(Species.all))
+  expect fish.eat_and_sleep(foul) is none and fish.health == :dying(:ammonia)
+  expect fish.eat_and_sleep(foul) == :poisoned(:ammonia)
+}
+
+test "a dying fish mends in clean water, and gets a new warning if it turns bad again" {
+  var fish = Fish.new("Pip", each(Species.all))
+  _ = fish.eat_and_sleep(foul)
+  expect fish.eat_and_sleep(Water {}) is none and fish.health == :mending
+  expect fish.eat_and_sleep(foul) is none
+  for _ in 0..6 { expect fish.eat_and_sleep(Water {}) is none }
+  expect fish.health == :well
+}
+
+test "mildly bad water takes days to kill" {
+  var fish = Fish.new("Ash", :emberfin)
+  for night in 1..=5 {
+    expect fish.eat_and_sleep(Water { nitrite: 600 }) is none
+    expect fish.health == if night < 4 { Health.distressed(:nitrite) } else { :dying(:nitrite) }
+  }
+
+  expect fish.eat_and_sleep(Water { nitrite: 600 }) == :poisoned(:nitrite)
+}
+
+expect Species.emberfin.worst_poison(Water { ammonia: 499, nitrite: 399, nitrate: 19_999 }) is none
+expect Species.emberfin.worst_poison(Water { ammonia: 500 }) == :ammonia
+expect Species.emberfin.worst_poison(Water { ammonia: 500, nitrite: 500 }) == :nitrite
+expect Species.glimmerpip.worst_poison(Water { ammonia: 999 }) is none
+expect Species.moonveil.worst_poison(Water { nitrate: 10_000 }) == :nitrate
+
+test "an unfed fish looks hungry, then starving, and dies on the tenth night" {
+  var fish = Fish.new("Pip", :glimmerpip)
+  for night in 1..=9 {
+    expect fish.sleep(Water {}, false) is none
+    expect fish.belly()
+      == if night < 2 { Belly.fed } else if night < 6 { :hungry } else { :starving }
+  }
+
+  var rescued = copy fish
+  expect rescued.eat_and_sleep(Water {}) is none
+  expect fish.sleep(Water {}, false) == :starved
+}
+
+test "the hungriest fish eats first, and none eats more than it wants" {
+  var school = [Fish.new("Ash", :emberfin), Fish { name: "Opal", species: :moonveil, hunger: 100 }]
+  expect share_food(edit school, 5) == 5
+  expect school[0].eaten == 1 and school[1].eaten == 4
+  expect share_food(edit school, 5) == 1
+  expect share_food(edit school[..0], 5) == 0
+}
+
+test "a frightened fish eats nothing for a day" {
+  var school = [Fish.new("Pip", :glimmerpip)]
+  _ = school[0].sleep(Water {}, true)
+  expect share_food(edit school, 1) == 0
+  _ = school[0].sleep(Water {}, false)
+  expect share_food(edit school, 1) == 1
+}
