@@ -79,6 +79,10 @@ pub fn Fish.is_in_trouble(self) -> Bool {
   @health is :distressed(_) | :dying(_) or @belly() is :starving
 }
 
+pub spec fn Fish.looks_like(self, other: Fish) -> Bool {
+  @name == other.name and @health == other.health and @belly() == other.belly()
+}
+
 // How many more pinches it would eat today.
 pub fn Fish.room(self) -> Int {
   if @is_hiding { 0 } else { @species.appetite - @eaten }
@@ -127,4 +131,34 @@ pub fn Fish.sleep(edit self, water: Water, had_fright: Bool) -> Death? {
   }
 
   if was_starving and @hunger >= deadly_hunger { :starved } else { none }
+}
+
+pub data Loss { name: Text, species: Species, death: Death }
+
+// The fish is the one that was lost, and it showed what was about to kill it.
+pub spec fn Fish.gave_warning(self, loss: Loss) -> Bool {
+  @name == loss.name and match loss.death {
+    :poisoned(_) => @health is :dying(_)
+    :starved => @belly() is :starving
+  }
+}
+
+// Takes out the fish that die in the night, and returns them.
+pub fn sleep_all(edit school: List<Fish>, water: Water, had_fright: Bool) -> List<Loss> {
+  claim school.size + result.size == (old school).size
+  claim every loss in result {
+    any fish in old school { fish.gave_warning(loss) }
+  }
+
+  var losses = List<Loss>()
+  sleepers = replace(edit school, [])
+  for sleeper in sleepers {
+    var fish = copy sleeper
+    match fish.sleep(water, had_fright) {
+      some(death) => losses.push(Loss { name: fish.name, species: fish.species, death })
+      none => school.push(fish)
+    }
+  }
+
+  losses
 }

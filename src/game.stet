@@ -1,0 +1,179 @@
+// The state of a game, what the player can do in a day, and what the night brings.
+import ./cycle
+import ./fish { Fish, Loss, Species, share_food, sleep_all }
+import ./shop { Item }
+import ./tank { Micrograms, Percent, Tank, Water }
+
+pub const last_day = 42
+pub const weekly_dollars = 5
+
+// Changing more of the water than this in one day frightens the fish.
+pub const gentle_percent = 50
+
+const pinch: Micrograms = 3_000
+const plant: Micrograms = 50_000
+const starter_per_colony: Micrograms = 250
+
+pub type Count = Int where 1 <= it <= 999
+
+pub type Action = feed(pinches: Count) | change_water(Percent) | buy(Item, Count) | use_strip
+
+pub type Refusal = too_little_food | no_strips | too_dear(dollars: Int)
+
+// What came of an action.
+pub type Outcome =
+  | fed(eaten: Size, wasted: Size)
+  | changed_water(Percent)
+  | bought(Item, Count)
+  | tested(Water)
+
+// A page of the diary: what the player did, and how things stood on the next morning.
+pub data Day {
+  outcomes: List<Outcome>,
+  water: Water,
+  ammonia_eaters: Micrograms,
+  nitrite_eaters: Micrograms,
+  fish: Size,
+  fish_in_trouble: Size,
+  losses: List<Loss>,
+}
+
+pub type Game {
+  pub readonly tank: Tank = Tank.new(),
+  pub readonly school: List<Fish> = [],
+  pub readonly dollars: Int = 20,
+  pub readonly pinches: Int = 200,
+  pub readonly strips: Int = 4,
+  pub readonly diary: List<Day> = [],
+  pub readonly today: List<Outcome> = [],
+}
+  // Nobody spends what they don't have.
+  claim @dollars >= 0 and @pinches >= 0 and @strips >= 0
+
+pub fn Game.new() -> Game { Game {} }
+
+pub fn Game.day(self) -> Int { @diary.size + 1 }
+pub fn Game.is_over(self) -> Bool { @day() > last_day }
+pub fn Game.is_payday(self) -> Bool { @day() % 7 == 1 and 1 < @day() <= last_day }
+pub fn Game.losses(self) -> List<Loss> { @diary.flat_map(day => day.losses) }
+
+// How many more pinches the fish would eat today.
+pub fn Game.appetite(self) -> Int { @school.sum(fish => fish.room()) }
+
+pub fn percent_changed(outcomes: [Outcome]) -> Int {
+  outcomes.sum(outcome => if outcome is :changed_water(percent) { percent } else { 0 })
+}
+
+pub fn pinches_fed(outcomes: [Outcome]) -> Int {
+  outcomes.sum(outcome => if outcome is :fed(eaten, wasted) { eaten + wasted } else { 0 })
+}
+
+pub fn Game.has_frightened_fish(self) -> Bool { percent_changed(@today) > gentle_percent }
+
+fn Game.refusal(self, action: Action) -> Refusal? {
+  match action {
+    :feed(pinches) if pinches > @pinches => :too_little_food
+    :use_strip if @strips == 0 => :no_strips
+    :buy(item, count) if item.dollars() * count > @dollars => :too_dear(item.dollars() * count)
+    else => none
+  }
+}
+
+pub fn Game.act(edit self, action: Action) -> Outcome {
+  // An action is refused just when the player can't pay for it, and then it costs nothing.
+  claim fails == match action {
+    :feed(pinches) => pinches > old @pinches
+    :use_strip => old @strips < 1
+    :buy(item, count) => item.dollars() * count > old @dollars
+    else => false
+  }
+
+  claim if fails { identical(self, old self) }
+
+  // Nothing that's done by day kills a fish, or changes how it looked that morning.
+  claim @school.size >= (old @school).size
+  claim every at in 0..(old @school).size { @school[at].looks_like((old @school)[at]) }
+
+  if @refusal(action) is some(refusal) { fail refusal }
+  outcome: Outcome = match action {
+    :feed(pinches) => @feed(pinches)
+    :change_water(percent) => {
+      @tank.change_water(percent)
+      :changed_water(percent)
+    }
+    :buy(item, count) => {
+      @dollars -= item.dollars() * count
+      for _ in 0..count { @bring_home(item) }
+      :bought(item, count)
+    }
+    :use_strip => {
+      @strips -= 1
+      :tested(@tank.water())
+    }
+  }
+
+  @today.push(outcome)
+  outcome
+}
+
+fn Game.feed(edit self, pinches: Count) -> Outcome {
+  require pinches <= @pinches
+
+  @pinches -= pinches
+  eaten = share_food(edit @school, pinches)
+  @tank.add(:feeding, :meals, eaten * pinch)
+  @tank.add(:feeding, :muck, (pinches - eaten) * pinch)
+  :fed(eaten, pinches - eaten)
+}
+
+fn Game.times_bought(self, species: Species) -> Size {
+  @school.count(fish => fish.species == species) + @losses().count(loss => loss.species == species)
+}
+
+fn Game.bring_home(edit self, item: Item) {
+  match item {
+    :fish(species) => {
+      @school.push(Fish.new(shop.name_for(species, @times_bought(species)), species))
+      @tank.add(:new_fish, :fish, species.body)
+    }
+    :supply(:plant) => @tank.add(:new_plants, :plants, plant)
+    :supply(:starter) => {
+      @tank.add(:starter, :ammonia_eaters, starter_per_colony)
+      @tank.add(:starter, :nitrite_eaters, starter_per_colony)
+    }
+    :supply(:strips) => @strips += shop.strips_per_pack
+    :supply(:food) => @pinches += shop.pinches_per_tub
+  }
+}
+
+// Today's page of the diary, as things stand.
+pub fn Game.page(self, take losses: List<Loss>) -> Day {
+  Day {
+    outcomes: @today,
+    water: @tank.water(),
+    ammonia_eaters: @tank.amount(:ammonia_eaters),
+    nitrite_eaters: @tank.amount(:nitrite_eaters),
+    fish: @school.size,
+    fish_in_trouble: @school.count(fish => fish.is_in_trouble()),
+    losses,
+  }
+}
+
+// Returns the fish that died in the night.
+pub fn Game.end_day(edit self) -> List<Loss> {
+  // Every fish that's gone is reported, and gave warning on the day that has just ended.
+  claim @school.size + result.size == (old @school).size
+  claim every loss in result {
+    any fish in old @school { fish.gave_warning(loss) }
+  }
+
+  had_fright = @has_frightened_fish()
+  cycle.pass_night(edit @tank)
+  losses = sleep_all(edit @school, @tank.water(), had_fright)
+  for loss in losses { @tank.remove(:dead_fish, :fish, loss.species.body) }
+
+  @diary.push(@page(losses))
+  @today.clear()
+  if @is_payday() { @dollars += weekly_dollars }
+  losses
+}

@@ -1,0 +1,68 @@
+test "food that the fish don't eat sinks into the muck" {
+  var game = Game.new()
+  _ = game.act(:buy(:fish(:emberfin), 2))
+  expect game.dollars == 12 and game.appetite() == 4
+  expect game.act(:feed(7)) == :fed(4, 3)
+  expect game.tank.amount(:meals) == 12_000 and game.tank.amount(:muck) == 9_000
+  expect game.pinches == 193 and game.appetite() == 0
+}
+
+test "money, strips and food run out, and the shop sells more" {
+  var game = Game.new()
+  expect game.act(:buy(:fish(:moonveil), 2)) fails :too_dear(24)
+  for _ in 0..4 { _ = game.act(:use_strip) }
+  expect game.act(:use_strip) fails :no_strips
+  _ = game.act(:feed(200))
+  expect game.act(:feed(1)) fails :too_little_food
+
+  _ = game.act(:buy(:supply(:strips), 2))
+  _ = game.act(:buy(:supply(:food), 1))
+  expect (game.dollars, game.strips, game.pinches) == (14, 8, 200)
+}
+
+test "pocket money comes at the start of each later week" {
+  var game = Game.new(), paydays = List<Int>()
+  while not game.is_over() {
+    before = game.dollars
+    _ = game.end_day()
+    if game.dollars != before { paydays.push(game.day()) }
+  }
+
+  expect paydays == [8, 15, 22, 29, 36]
+  expect game.dollars == 45 and game.diary.size == 42
+}
+
+test "changing more than half of the water in a day frightens the fish" {
+  var game = Game.new()
+  second = each(25, 26)
+  _ = game.act(:buy(:fish(:glimmerpip), 1))
+  _ = game.act(:change_water(25))
+  _ = game.act(:change_water(second))
+  _ = game.end_day()
+  expect game.school[0].is_hiding == (second == 26)
+}
+
+test "a dead fish is netted out, and its name isn't used again" {
+  var game = Game.new()
+  _ = game.act(:buy(:fish(:glimmerpip), 1))
+  for _ in 0..9 { expect game.end_day().is_empty() }
+  expect game.end_day() == [Loss { name: "Pip", species: :glimmerpip, death: :starved }]
+  expect game.tank.record.last() == :left(:dead_fish, 10_000)
+  _ = game.act(:buy(:fish(:glimmerpip), 1))
+  expect game.school[0].name == "Dot"
+}
+
+type Nights = Int where 0 <= it <= 4
+
+test "the tank's record matches what the player did" (plan: List<(Action, Nights)>) {
+  var game = Game.new(), pinches = 0
+  for (action, nights) in plan {
+    _ = game.act(action) catch _ { continue }
+    if action is :feed(more) { pinches += more }
+    for _ in 0..nights { _ = game.end_day() }
+  }
+
+  expect game.tank.amount(:fish) == game.school.sum(fish => fish.species.body)
+  expect 3_000 * pinches
+    == game.tank.record.sum(entry => if entry is :entered(:feeding, amount) { amount } else { 0 })
+}
