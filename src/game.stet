@@ -160,7 +160,7 @@ pub fn Game.page(self, take losses: List<Loss>) -> Day {
 }
 
 // Returns the fish that died in the night.
-pub fn Game.end_day(edit self) -> List<Loss> {
+fn Game.end_day(edit self) -> List<Loss> {
   // Every fish that's gone is reported, and gave warning on the day that has just ended.
   claim @school.size + result.size == (old @school).size
   claim every loss in result {
@@ -175,5 +175,43 @@ pub fn Game.end_day(edit self) -> List<Loss> {
   @diary.push(@page(losses))
   @today.clear()
   if @is_payday() { @dollars += weekly_dollars }
+  losses
+}
+
+// Whether the morning brings something that the player has to see.
+fn Game.has_news(self) -> Bool {
+  @is_over() or @is_payday() or @school.any(fish => fish.is_in_trouble())
+}
+
+// Ends today, and goes on for up to `days` in all, feeding as much each day as was fed today.
+// It stops early on a morning with news. Returns the fish that died.
+pub fn Game.pass_days(edit self, days: Count) -> List<Loss> {
+  // However many days are skipped, a fish only dies if it gave warning before they began.
+  claim @school.size + result.size == (old @school).size
+  claim every loss in result {
+    any fish in old @school { fish.gave_warning(loss) }
+  }
+
+  ration = Count.of(pinches_fed(@today))
+  var losses = @end_day()
+  for _ in 1..days {
+    invariant @school.size + losses.size == (old @school).size
+    invariant every loss in losses {
+      any fish in old @school { fish.gave_warning(loss) }
+    }
+
+    if not losses.is_empty() or @has_news() { break }
+    if ration is some(pinches) {
+      _ = @act(:feed(pinches)) catch _ { break }  // The food has run out.
+    }
+
+    // Nobody is in trouble, so nobody can die tonight.
+    prove every fish in @school { not fish.is_in_trouble() }
+    losses = @end_day()
+    prove losses.is_empty() by {
+      prove if losses.size > 0 { losses.has(losses[0]) }
+    }
+  }
+
   losses
 }

@@ -52,6 +52,29 @@ test "a dead fish is netted out, and its name isn't used again" {
   expect game.school[0].name == "Dot"
 }
 
+test "skipped days repeat today's feeding, and stop for pocket money" {
+  var game = Game.new()
+  _ = game.act(:feed(3))
+  _ = game.pass_days(30)
+  expect game.day() == 8 and game.pinches == 200 - 7 * 3
+}
+
+test "skipping stops when the food runs out" {
+  var game = Game.new()
+  _ = game.act(:feed(90))
+  _ = game.pass_days(5)
+  expect game.day() == 3 and game.pinches == 20
+}
+
+test "skipping stops on the first morning of distress" {
+  var game = Game.new()
+  _ = game.act(:buy(:fish(:moonveil), 1))
+  _ = game.act(:feed(4))
+  expect game.pass_days(7).is_empty()
+  expect game.diary[0].water.ammonia == 247  // This is just under a moonveil's limit.
+  expect game.day() == 3 and game.school[0].health == :distressed(:ammonia)
+}
+
 type Nights = Int where 0 <= it <= 4
 
 test "the tank's record matches what the player did" (plan: List<(Action, Nights)>) {
