@@ -1,0 +1,149 @@
+// Carries out the player's commands, and says what came of each.
+import ./command { Command }
+import ./game { Action, Count, Game, Outcome, Refusal, weekly_dollars }
+import ./pages
+import ./prose { listed, paragraph }
+import ./scene
+import ./shop { Item }
+import ./tank { Level, Water }
+
+pub type Session { pub readonly game: Game = Game.new(), has_quit: Bool = false }
+
+pub fn Session.new() -> Session { Session {} }
+
+pub fn Session.is_over(self) -> Bool { @has_quit or @game.is_over() }
+
+pub fn Session.opening(self) -> Text { "{pages.welcome()}\n{scene.describe(@game)}" }
+
+// Every line of the reply ends with a newline.
+pub fn Session.reply(edit self, line: Str) -> Text {
+  typed = command.parse(line) catch mistake { return paragraph(mistake.advice) }
+  match typed {
+    :act(action) => @act(action)
+    :feed_enough => @feed_enough()
+    :next(days) => @pass_days(days)
+    :look => scene.describe(@game)
+    :shop => pages.catalogue(@game)
+    :help => pages.help()
+    :quit => {
+      @has_quit = true
+      "You switch off the lamp.\n"
+    }
+  }
+}
+
+fn Session.act(edit self, action: Action) -> Text {
+  outcome = @game.act(action) catch refusal { return paragraph(explain(refusal, @game)) }
+  match outcome {
+    :fed(eaten, wasted) => paragraph(describe_meal(eaten, wasted, @game))
+    :changed_water(percent) =>
+      paragraph("You siphon off {percent}% of the water, and refill.{fright(@game)}")
+    :bought(item, count) =>
+      paragraph("{describe_purchase(item, count, @game)} You have ${@game.dollars} left.")
+    :tested(water) => read_strip(water)
+  }
+}
+
+fn Session.feed_enough(edit self) -> Text {
+  if @game.appetite() == 0 {
+    return "No fish wants food now. To drop some in anyway, say how much, as in feed 2.\n"
+  }
+
+  if @game.pinches == 0 { return paragraph(explain(:too_little_food, @game)) }
+  @act(:feed(min(@game.appetite(), @game.pinches)))
+}
+
+fn Session.pass_days(edit self, days: Count) -> Text {
+  first_day = @game.day()
+  losses = @game.pass_days(days)
+  passed = @game.day() - first_day
+
+  var news = ""
+  if days > 1 { news.add("{passed.with_noun("day goes", "days go")} by.\n") }
+  for loss in losses { news.add(scene.describe_loss(loss)) }
+  if @game.is_over() { return "{news}The holidays are over.\n" }
+  if @game.is_payday() { news.add("Pocket money! You get ${weekly_dollars}.\n") }
+  news + scene.describe(@game)
+}
+
+fn explain(refusal: Refusal, game: Game) -> Text {
+  match refusal {
+    :too_little_food =>
+      "You have {game.pinches.with_noun("pinch", "pinches")} left. The shop sells food."
+    :no_strips => "You have no strips left. The shop sells them."
+    :too_dear(dollars) => "That costs ${dollars.with_commas()}, and you have ${game.dollars}."
+  }
+}
+
+fn describe_meal(eaten: Size, wasted: Size, game: Game) -> Text {
+  fate = if eaten == 0 {
+    "It all sinks into the gravel."
+  } else if wasted > 0 {
+    "The fish eat their fill, and the rest sinks into the gravel."
+  } else if game.appetite() > 0 {
+    "It's gone at once, and there's room for more."
+  } else {
+    "Every flake is eaten."
+  }
+
+  "You drop in {(eaten + wasted).with_noun("pinch", "pinches")}. {fate}"
+}
+
+fn fright(game: Game) -> Str {
+  if game.has_frightened_fish() and not game.school.is_empty() {
+    " The fish bolt for cover."
+  } else {
+    ""
+  }
+}
+
+fn describe_purchase(item: Item, count: Count, game: Game) -> Text {
+  match item {
+    :fish(_) => {
+      names = game.school.last_items(count).map(fish => fish.name)
+      "You carry {listed(names)} home in a plastic bag, very carefully."
+    }
+    :supply(:plant) => "You push {count.with_noun("plant", "plants")} into the gravel."
+    :supply(:starter) => "You pour the sludge into your nice clean filter."
+    :supply(:strips) => "That makes {game.strips} strips."
+    :supply(:food) => "That makes {game.pinches} pinches of food."
+  }
+}
+
+// A strip only has a few colours for each substance, so it gives a range.
+table ammonia_pad(level: Level) -> Str {
+  0..=99      => "yellow        none to speak of"
+  100..=249   => "lemon green   a trace, under 0.25 mg/L"
+  250..=499   => "light green   0.25 to 0.5 mg/L: too much for delicate fish"
+  500..=999   => "green         0.5 to 1 mg/L: harmful to most fish"
+  1000..=2999 => "dark green    1 to 3 mg/L: harmful to every fish"
+  else        => "blue          over 3 mg/L: deadly"
+}
+
+table nitrite_pad(level: Level) -> Str {
+  0..=79     => "white         none to speak of"
+  80..=199   => "blush         a trace, under 0.2 mg/L"
+  200..=399  => "pink          0.2 to 0.4 mg/L: too much for delicate fish"
+  400..=799  => "rose          0.4 to 0.8 mg/L: harmful to most fish"
+  800..=2399 => "magenta       0.8 to 2.4 mg/L: harmful to every fish"
+  else       => "purple        over 2.4 mg/L: deadly"
+}
+
+table nitrate_pad(level: Level) -> Str {
+  0..=499         => "cream         none to speak of"
+  500..=4999      => "peach         0.5 to 5 mg/L: plant food"
+  5000..=9999     => "orange        5 to 10 mg/L: building up"
+  10_000..=19_999 => "brick         10 to 20 mg/L: too much for delicate fish"
+  20_000..=39_999 => "red           20 to 40 mg/L: harmful to most fish"
+  else            => "crimson       over 40 mg/L: harmful to every fish"
+}
+
+fn read_strip(water: Water) -> Text {
+  """
+    You dip a strip, and hold it against the chart on the box.
+      ammonia   {ammonia_pad(water.ammonia)}
+      nitrite   {nitrite_pad(water.nitrite)}
+      nitrate   {nitrate_pad(water.nitrate)}
+
+    """
+}
