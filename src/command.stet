@@ -55,6 +55,8 @@ pub fn parse(line: Str) -> Command {
     ["buy" | "b", count, item] => parse_purchase(count, item)
     ["buy" | "b", ..] => fail Mistake.bad_purchase
     ["test" | "t"] => :act(:use_strip)
+    ["vacuum" | "v"] => :act(:vacuum)
+    ["scrub"] => :act(:scrub)
     ["next" | "n"] => :next(1)
     ["next" | "n", days] => :next(parse_count(days) else fail Mistake.bad_days)
     ["next" | "n", ..] => fail Mistake.bad_days

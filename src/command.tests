@@ -4,6 +4,8 @@ expect parse("change") == :act(:change_water(25))
 expect parse("next") == :next(1)
 expect parse("n 7") == :next(7)
 expect parse("test") == :act(:use_strip)
+expect parse("vacuum") == :act(:vacuum)
+expect parse("scrub") == :act(:scrub)
 expect parse("dance") fails :unknown_command
 
 test "a water change can be written in several ways" {

@@ -10,13 +10,23 @@ pub const weekly_dollars = 5
 // Changing more of the water than this in one day frightens the fish.
 pub const gentle_percent = 50
 
+// Dad pays once for a scrub, from this day on. It's a payday, so it can't be skipped.
+pub const offer_day = 29
+pub const offer_dollars = 10
+
 const pinch: Micrograms = 3_000
 const plant: Micrograms = 50_000
 const starter_per_colony: Micrograms = 250
 
 pub type Count = Int where 1 <= it <= 999
 
-pub type Action = feed(pinches: Count) | change_water(Percent) | buy(Item, Count) | use_strip
+pub type Action =
+  | feed(pinches: Count)
+  | change_water(Percent)
+  | buy(Item, Count)
+  | use_strip
+  | vacuum
+  | scrub
 
 pub type Refusal = too_little_food | no_strips | too_dear(dollars: Int)
 
@@ -26,6 +36,8 @@ pub type Outcome =
   | changed_water(Percent)
   | bought(Item, Count)
   | tested(Water)
+  | vacuumed
+  | scrubbed(was_paid: Bool)
 
 // A page of the diary: what the player did, and how things stood on the next morning.
 pub data Day {
@@ -46,6 +58,7 @@ pub type Game {
   pub readonly strips: Int = 4,
   pub readonly diary: List<Day> = [],
   pub readonly today: List<Outcome> = [],
+  has_taken_offer: Bool = false,
 }
   // Nobody spends what they don't have.
   claim @dollars >= 0 and @pinches >= 0 and @strips >= 0
@@ -55,13 +68,18 @@ pub fn Game.new() -> Game { Game {} }
 pub fn Game.day(self) -> Int { @diary.size + 1 }
 pub fn Game.is_over(self) -> Bool { @day() > last_day }
 pub fn Game.is_payday(self) -> Bool { @day() % 7 == 1 and 1 < @day() <= last_day }
+pub fn Game.is_offer_open(self) -> Bool { @day() >= offer_day and not @has_taken_offer }
 pub fn Game.losses(self) -> List<Loss> { @diary.flat_map(day => day.losses) }
 
 // How many more pinches the fish would eat today.
 pub fn Game.appetite(self) -> Int { @school.sum(fish => fish.room()) }
 
 pub fn percent_changed(outcomes: [Outcome]) -> Int {
-  outcomes.sum(outcome => if outcome is :changed_water(percent) { percent } else { 0 })
+  outcomes.sum(outcome => match outcome {
+    :changed_water(percent) => percent
+    :scrubbed(_) => 100
+    else => 0
+  })
 }
 
 pub fn pinches_fed(outcomes: [Outcome]) -> Int {
@@ -110,6 +128,8 @@ pub fn Game.act(edit self, action: Action) -> Outcome {
       @strips -= 1
       :tested(@tank.water())
     }
+    :vacuum => @vacuum()
+    :scrub => @scrub()
   }
 
   @today.push(outcome)
@@ -124,6 +144,32 @@ fn Game.feed(edit self, pinches: Count) -> Outcome {
   @tank.add(:feeding, :meals, eaten * pinch)
   @tank.add(:feeding, :muck, (pinches - eaten) * pinch)
   :fed(eaten, pinches - eaten)
+}
+
+// Takes out most of the dirt, and the few bacteria that live in it.
+fn Game.vacuum(edit self) -> Outcome {
+  @tank.remove_part(:vacuuming, :muck, 75)
+  @tank.remove_part(:vacuuming, :algae, 90)
+  @tank.remove_part(:vacuuming, :ammonia_eaters, 5)
+  @tank.remove_part(:vacuuming, :nitrite_eaters, 5)
+  :vacuumed
+}
+
+// Leaves the water perfect, and almost nothing alive to keep it so.
+fn Game.scrub(edit self) -> Outcome {
+  @tank.change_water(100)
+  @tank.remove_part(:scrubbing, :muck, 100)
+  @tank.remove_part(:scrubbing, :algae, 100)
+  @tank.remove_part(:scrubbing, :ammonia_eaters, 99)
+  @tank.remove_part(:scrubbing, :nitrite_eaters, 99)
+
+  was_paid = @is_offer_open()
+  if was_paid {
+    @has_taken_offer = true
+    @dollars += offer_dollars
+  }
+
+  :scrubbed(was_paid)
 }
 
 fn Game.times_bought(self, species: Species) -> Size {

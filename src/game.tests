@@ -75,6 +75,41 @@ test "skipping stops on the first morning of distress" {
   expect game.day() == 3 and game.school[0].health == :distressed(:ammonia)
 }
 
+// A tank with no fish, whose bacteria have grown on four weeks of food.
+fn mature_game() -> Game {
+  var game = Game.new()
+  while game.day() < offer_day {
+    _ = game.act(:feed(5))
+    _ = game.end_day()
+  }
+
+  game
+}
+
+test "vacuuming spares the bacteria, and scrubbing doesn't" {
+  colony = each(cycle.Colony.all).cells
+  var game = mature_game()
+  grown = game.tank.amount(colony)
+  muck = game.tank.amount(:muck)
+  water = game.tank.water()
+  _ = game.act(:vacuum)
+  expect game.tank.amount(colony) > grown * 9 / 10 and game.tank.amount(:muck) < muck / 3
+  expect game.tank.water() == water and not game.has_frightened_fish()
+  _ = game.act(:scrub)
+  expect game.tank.amount(colony) < grown / 50 and game.tank.amount(:muck) == 0
+  expect game.tank.water() == Water {} and game.has_frightened_fish()
+}
+
+test "Dad pays for one scrub, and not before he has offered to" {
+  var early = Game.new()
+  expect early.act(:scrub) == :scrubbed(false) and early.dollars == 20
+
+  var game = mature_game()
+  expect game.is_payday() and game.dollars == 40
+  expect game.act(:scrub) == :scrubbed(true)
+  expect game.act(:scrub) == :scrubbed(false) and game.dollars == 50
+}
+
 type Nights = Int where 0 <= it <= 4
 
 test "the tank's record matches what the player did" (plan: List<(Action, Nights)>) {

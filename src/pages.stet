@@ -28,6 +28,8 @@ pub fn help() -> Text {
       feed [N]        as much as the fish will eat, or N pinches
       change [N]      change N% of the water, or 25% (over {gentle_percent}% a day scares fish)
       test            spend a test strip
+      vacuum          a quick tidy of the gravel and the glass
+      scrub           a thorough cleaning: new water, and everything like new
       shop            see what's for sale, and your wish list
       buy [N] THING   such as: buy 2 glimmerpips
       next [N]        go to bed; with N, feed as you did today for up to N days

@@ -1,6 +1,6 @@
 // Carries out the player's commands, and says what came of each.
 import ./command { Command }
-import ./game { Action, Count, Game, Outcome, Refusal, weekly_dollars }
+import ./game { Action, Count, Game, Outcome, Refusal, offer_dollars, weekly_dollars }
 import ./pages
 import ./prose { listed, paragraph }
 import ./scene
@@ -41,6 +41,8 @@ fn Session.act(edit self, action: Action) -> Text {
     :bought(item, count) =>
       paragraph("{describe_purchase(item, count, @game)} You have ${@game.dollars} left.")
     :tested(water) => read_strip(water)
+    :vacuumed => "You vacuum the gravel and wipe the glass. The filter can wait.\n"
+    :scrubbed(was_paid) => describe_scrub(was_paid)
   }
 }
 
@@ -63,7 +65,28 @@ fn Session.pass_days(edit self, days: Count) -> Text {
   for loss in losses { news.add(scene.describe_loss(loss)) }
   if @game.is_over() { return "{news}The holidays are over.\n" }
   if @game.is_payday() { news.add("Pocket money! You get ${weekly_dollars}.\n") }
+  if @game.is_payday() and @game.is_offer_open() { news.add(offer()) }
   news + scene.describe(@game)
+}
+
+fn offer() -> Text {
+  paragraph(
+    "Dad peers into the tank. \"When did you last clean that filter? There's "
+      + "${offer_dollars} in it for you if you give the whole thing a proper scrub.\""
+  )
+}
+
+fn describe_scrub(was_paid: Bool) -> Text {
+  reward = if was_paid {
+    " \"That's more like it,\" says Dad, and pays ${offer_dollars}."
+  } else {
+    ""
+  }
+
+  paragraph(
+    "Everything goes into buckets. You scour the glass, boil the gravel, and run the sponge "
+      + "under the hot tap until it's white. The tank has never looked better.{reward}"
+  )
 }
 
 fn explain(refusal: Refusal, game: Game) -> Text {

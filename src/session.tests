@@ -21,6 +21,14 @@ test "feed uses up the last of the food, and then says that there's none" {
   expect session.reply("feed") == "You have 0 pinches left. The shop sells food.\n"
 }
 
+test "Dad makes his offer in the fifth week" {
+  var session = Session.new()
+  for _ in 0..3 { expect not session.reply("next 99").contains("Dad") }
+  expect session.reply("next 99").contains("Dad peers into the tank.")
+  expect session.reply("scrub").contains("pays $10.")
+  expect not session.reply("next 99").contains("Dad")
+}
+
 test "a strip's advice agrees with what the fish can stand" {
   step = each(0..=450)
   (pad, water) = each(
@@ -43,6 +51,7 @@ table Line     | text: Str {
   moonveil     | "buy moonveil"
   small_change | "change 30"
   big_change   | "change 90"
+  scrub        | "scrub"
   next         | "next"
   skip         | "next 9"
 }
