@@ -193,7 +193,7 @@ fn Game.bring_home(edit self, item: Item) {
 }
 
 // Today's page of the diary, as things stand.
-pub fn Game.page(self, take losses: List<Loss>) -> Day {
+fn Game.page(self, take losses: List<Loss>) -> Day {
   Day {
     outcomes: @today,
     water: @tank.water(),
@@ -203,6 +203,11 @@ pub fn Game.page(self, take losses: List<Loss>) -> Day {
     fish_in_trouble: @school.count(fish => fish.is_in_trouble()),
     losses,
   }
+}
+
+// The diary, with a last page for a day that was begun and not finished.
+pub fn Game.history(self) -> List<Day> {
+  if @today.is_empty() { @diary } else { @diary + [@page([])] }
 }
 
 // Returns the fish that died in the night.

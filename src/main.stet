@@ -1,6 +1,7 @@
 // The First Fish Tank: reads a command from each line of standard input, and prints the reply.
 import cli
 import io
+import ./review
 import ./session { Session }
 
 // Keep a first aquarium alive for six weeks. Type help in the game for its commands.
@@ -16,6 +17,8 @@ fn play() {
     line = bytes.utf8_lossy()
     if not line.is_blank() { Console.print(session.reply(line)) }
   }
+
+  Console.print(review.write(session.game).trim_end())
 }
 
 fn main() -> u8 {

@@ -29,3 +29,18 @@ test "the program takes no arguments" with scenarios {
     expect run_command("x").exit_code == 2
   })
 }
+
+test "the chart comes at the end, however the game ends" with scenarios {
+  ending = each("", "quit\nfeed 1\n", "next 99\n".repeat(7))
+  with_game(() => {
+    output = run_command("", input: "feed 5\nnext 3\n{ending}").stdout
+    (game, some(review)) = output.cut_text("WHAT YOU COULDN'T SEE") else panic("no review")
+    expect not game.contains("mg/L") and review.contains("AMMONIA")
+  })
+}
+
+test "a game with no moves has no chart" with scenarios {
+  with_game(() => {
+    expect run_command("").stdout.ends_with("nothing to chart.\n")
+  })
+}

@@ -1,0 +1,15 @@
+// What's printed after the game, when the hidden chemistry is revealed.
+import ./chart
+import ./game { Game }
+import ./prose { paragraph }
+
+pub fn write(game: Game) -> Text {
+  days = game.history()
+  if days.is_empty() {
+    return "The tank is just as you found it, so there's nothing to chart.\n"
+  }
+
+  "WHAT YOU COULDN'T SEE\n"
+    + paragraph("Each column is a day: what you did, and how things stood by the next morning.")
+    + "\n{chart.draw(days)}"
+}
