@@ -3,8 +3,8 @@ import ./tank { Level, Micrograms, Water }
 
 // `appetite` is in pinches a day. `hardiness` is a percentage of what an average fish can stand.
 pub table Species | dollars: Int | appetite: Int | hardiness: Int | body: Micrograms {
-  glimmerpip      | 2            | 1             | 200            | 10_000
-  mudwhisker      | 3            | 2             | 130            | 30_000
+  glimmerpip      | 2            | 1             | 300            | 10_000
+  mudwhisker      | 3            | 2             | 160            | 30_000
   emberfin        | 4            | 2             | 100            | 30_000
   moonveil        | 12           | 4             | 50             | 70_000
 }

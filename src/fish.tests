@@ -33,7 +33,7 @@ test "mildly bad water takes days to kill" {
 expect Species.emberfin.worst_poison(Water { ammonia: 499, nitrite: 399, nitrate: 19_999 }) is none
 expect Species.emberfin.worst_poison(Water { ammonia: 500 }) == :ammonia
 expect Species.emberfin.worst_poison(Water { ammonia: 500, nitrite: 500 }) == :nitrite
-expect Species.glimmerpip.worst_poison(Water { ammonia: 999 }) is none
+expect Species.glimmerpip.worst_poison(Water { ammonia: 1_499 }) is none
 expect Species.moonveil.worst_poison(Water { nitrate: 10_000 }) == :nitrate
 
 test "an unfed fish looks hungry, then starving, and dies on the tenth night" {

@@ -34,7 +34,7 @@ test "a strip's advice agrees with what the fish can stand" {
   (pad, water) = each(
     (ammonia_pad(step * 10 - step % 2), Water { ammonia: step * 10 - step % 2 }),
     (nitrite_pad(step * 10 - step % 2), Water { nitrite: step * 10 - step % 2 }),
-    (nitrate_pad(step * 100), Water { nitrate: step * 100 }),
+    (nitrate_pad(step * 200), Water { nitrate: step * 200 }),
   )
 
   hurt = Species.all.count(species => species.worst_poison(water) is not none)

@@ -1,0 +1,81 @@
+// Whole games, typed by players who only know what the screen shows.
+import ./game { Game }
+import ./session { Session }
+
+// On each day, types the plan's lines for that day, and then feeds the fish and goes to bed.
+// An attentive player changes half of the water on any morning that shows distress.
+pub fn play(plan: [(Int, Text)], is_attentive: Bool) -> Game {
+  var session = Session.new(), morning = ""
+  while not session.is_over() {
+    for (day, line) in plan {
+      if day == session.game.day() { _ = session.reply(line) }
+    }
+
+    if is_attentive and morning.contains("  ! ") { _ = session.reply("change 50") }
+    if session.game.pinches < 15 { _ = session.reply("buy food") }
+    _ = session.reply("feed")
+    morning = session.reply("next")
+  }
+
+  session.game
+}
+
+// Starts with the hardiest fish, and adds the rest once the bacteria have grown.
+pub const patient: List<(Int, Text)> = [
+  (1, "buy 3 glimmerpips"),
+  (28, "buy 2 mudwhiskers"),
+  (28, "buy 3 plants"),
+  (32, "buy 2 emberfins"),
+  (36, "buy moonveil"),
+]
+
+pub const hasty: List<(Int, Text)> = [
+  (1, "buy 3 glimmerpips"),
+  (1, "buy 2 mudwhiskers"),
+  (1, "buy 2 emberfins"),
+]
+
+// Grows the bacteria on rotting food for four weeks, before any fish arrives.
+pub fn fishless() -> List<(Int, Text)> {
+  var plan: List<(Int, Text)> = [
+    (29, "change 100"),
+    (30, "buy 3 glimmerpips"),
+    (30, "buy 2 mudwhiskers"),
+    (30, "buy 3 plants"),
+    (32, "buy 2 emberfins"),
+    (36, "buy moonveil"),
+  ]
+
+  for day in 1..=29 { plan.push((day, "feed 4")) }
+  plan
+}
+
+fn days_of_trouble(game: Game) -> Size { game.diary.count(day => day.fish_in_trouble > 0) }
+
+test "a patient player gets the whole wish list, and loses none" {
+  game = play(patient, is_attentive: true)
+  expect game.school.size == 8 and game.losses().is_empty()
+  expect 1 <= days_of_trouble(game) <= 10
+}
+
+test "growing the bacteria first spares the fish any distress" {
+  game = play(fishless(), is_attentive: false)
+  expect game.school.size == 8 and days_of_trouble(game) == 0
+}
+
+test "even the hardiest fish die in a new tank if their distress is ignored" {
+  expect play(patient, is_attentive: false).losses().size >= 3
+}
+
+test "a player in a hurry loses fish, even with a water change at each sign of distress" {
+  expect play(hasty, is_attentive: each(false, true)).losses().size >= 2
+}
+
+test "one scrub kills fish in a tank that needed no care, and one vacuuming does no harm" {
+  expect play(fishless() + [(37, "scrub")], is_attentive: false).losses().size >= 5
+  expect days_of_trouble(play(fishless() + [(37, "vacuum")], is_attentive: false)) == 0
+}
+
+test "taking Dad's money costs the patient player fish" {
+  expect not play(patient + [(33, "scrub")], is_attentive: true).losses().is_empty()
+}
