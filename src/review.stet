@@ -1,4 +1,5 @@
 // What's printed after the game, when the hidden chemistry is revealed.
+import ./books
 import ./chart
 import ./game { Game }
 import ./prose { paragraph }
@@ -12,4 +13,5 @@ pub fn write(game: Game) -> Text {
   "WHAT YOU COULDN'T SEE\n"
     + paragraph("Each column is a day: what you did, and how things stood by the next morning.")
     + "\n{chart.draw(days)}"
+    + "\nWHERE THE NITROGEN WENT (mg)\n{books.write(game.tank)}"
 }
