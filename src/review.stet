@@ -2,6 +2,7 @@
 import ./books
 import ./chart
 import ./game { Game }
+import ./lessons
 import ./prose { paragraph }
 
 pub fn write(game: Game) -> Text {
@@ -14,4 +15,5 @@ pub fn write(game: Game) -> Text {
     + paragraph("Each column is a day: what you did, and how things stood by the next morning.")
     + "\n{chart.draw(days)}"
     + "\nWHERE THE NITROGEN WENT (mg)\n{books.write(game.tank)}"
+    + "\nWHAT WAS GOING ON\n{lessons.write(days)}"
 }

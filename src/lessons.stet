@@ -1,0 +1,66 @@
+// Says in words what the chart shows.
+import ./fish { Loss }
+import ./game { Day, pinches_fed }
+import ./prose { bullet, listed, paragraph, thousandths }
+
+fn bacteria(day: Day) -> Int { day.ammonia_eaters + day.nitrite_eaters }
+
+// A scrub is only worth a mention if there was a colony to lose.
+const notable_bacteria = 1_000
+
+fn scrubs(days: [Day]) -> Text {
+  var notes = ""
+  for at in 1..days.size {
+    before = bacteria(days[at - 1])
+    if before >= notable_bacteria and days[at].outcomes.any(outcome => outcome is :scrubbed(_)) {
+      notes.add(
+        bullet(
+          "On day {at + 1} you scrubbed away {thousandths(before)} mg of bacteria, all but a trace. "
+            + "The brown slime on the sponge was what kept the water safe."
+        )
+      )
+    }
+  }
+
+  notes
+}
+
+fn wasted_food(days: [Day]) -> Text {
+  outcomes = days.flat_map(day => day.outcomes)
+  wasted = outcomes.sum(outcome => if outcome is :fed(_, pinches) { pinches } else { 0 })
+  if wasted == 0 { return "" }
+  bullet(
+    "Of the food you gave, {wasted} of {pinches_fed(outcomes).with_noun("pinch", "pinches")} went uneaten. "
+      + "That rots into ammonia, which hurts fish, but in a tank without any it safely grows bacteria."
+  )
+}
+
+fn cause(loss: Loss) -> Str {
+  match loss.death {
+    :poisoned(poison) => poison.name
+    :starved => "hunger"
+  }
+}
+
+fn deaths(days: [Day]) -> Text {
+  var notes = ""
+  for at, day in days {
+    for killer, losses in day.losses.group_by(loss => "{cause(loss)}") {
+      names = listed(losses.map(loss => loss.name))
+      notes.add(bullet("On the night of day {at + 1}, {killer} killed {names}."))
+    }
+  }
+
+  notes
+}
+
+pub fn write(days: [Day]) -> Text {
+  paragraph(
+    "Fish waste and rotting food make ammonia, which burns gills. One kind of bacteria turns it "
+      + "into nitrite, which smothers fish. Only then can a second kind grow, and turn that into "
+      + "nitrate, which plants eat. Both kinds take weeks to grow, and live in the filter."
+  )
+    + wasted_food(days)
+    + scrubs(days)
+    + deaths(days)
+}
