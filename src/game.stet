@@ -14,7 +14,7 @@ pub const gentle_percent = 50
 pub const offer_day = 29
 pub const offer_dollars = 10
 
-const pinch: Micrograms = 3_000
+pub const pinch: Micrograms = 3_000
 const plant: Micrograms = 50_000
 const starter_per_colony: Micrograms = 250
 

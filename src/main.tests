@@ -36,6 +36,7 @@ test "the chart comes at the end, however the game ends" with scenarios {
     output = run_command("", input: "feed 5\nnext 3\n{ending}").stdout
     (game, some(review)) = output.cut_text("WHAT YOU COULDN'T SEE") else panic("no review")
     expect not game.contains("mg/L") and review.contains("AMMONIA")
+    expect review.contains("STARS") == ending.starts_with("next")
   })
 }
 

@@ -12,7 +12,8 @@ pub fn welcome() -> Text {
     + paragraph(
       "Forty litres of tap water, a heater, a filter, and nothing alive. You have the "
         + "{last_day} days of the summer holidays, and ${weekly_dollars} of pocket money a week. "
-        + "Your wish list is taped to the wall: {listed(wishes)}."
+        + "Your wish list is taped to the wall: {listed(wishes)}. Have them all home a "
+        + "week before the end, lose none, and leave a tank that can look after itself."
     )
     + "\n"
     + paragraph(

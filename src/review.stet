@@ -4,6 +4,7 @@ import ./chart
 import ./game { Game }
 import ./lessons
 import ./prose { paragraph }
+import ./stars
 
 pub fn write(game: Game) -> Text {
   days = game.history()
@@ -16,4 +17,5 @@ pub fn write(game: Game) -> Text {
     + "\n{chart.draw(days)}"
     + "\nWHERE THE NITROGEN WENT (mg)\n{books.write(game.tank)}"
     + "\nWHAT WAS GOING ON\n{lessons.write(days)}"
+    + if game.is_over() { "\n{stars.write(game)}" } else { "" }
 }

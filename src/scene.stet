@@ -115,5 +115,9 @@ pub fn describe(game: Game) -> Text {
 
 pub fn describe_loss(loss: Loss) -> Text {
   cause = if loss.death is :starved { "starved" } else { "died" }
-  paragraph("{loss.name} the {loss.species.name} {cause} in the night. You fetch the net.", "  x ")
+  paragraph(
+    "{loss.name} the {loss.species.name} {cause} in the night. You fetch the net.",
+    "  x ",
+    "    ",
+  )
 }

@@ -1,0 +1,65 @@
+// Judges a finished game. There are three stars to win.
+import ./cycle
+import ./fish { Fish, Species }
+import ./game { Game, pinch }
+import ./prose { paragraph }
+import ./shop { wished_for }
+
+// A fish only counts once it has lived in the tank this long, so last-minute shopping wins nothing.
+const settling_nights = 7
+const unattended_nights = 7
+
+pub table Star | goal: Str {
+  wish_list    | "Every fish on your wish list has lived in the tank for a week."
+  no_losses    | "You kept fish for a week or more, and none died."
+  balanced     | "Your fish could go another week on food alone, with no distress."
+}
+
+fn is_settled(fish: Fish) -> Bool { fish.nights >= settling_nights }
+
+fn has_wish_list(school: [Fish]) -> Bool {
+  Species.all.all(
+    species => school.count(fish => fish.species == species and is_settled(fish))
+      >= wished_for(species)
+  )
+}
+
+// Runs a copy of the tank on, with full meals and no other care.
+fn stays_safe_unattended(game: Game) -> Bool {
+  var tank = copy game.tank
+  ration = game.school.sum(fish => fish.species.appetite) * pinch
+  for _ in 0..unattended_nights {
+    tank.add(:feeding, :meals, ration)
+    cycle.pass_night(edit tank)
+    if game.school.any(fish => fish.species.worst_poison(tank.water()) is not none) { return false }
+  }
+
+  true
+}
+
+pub fn is_won(star: Star, game: Game) -> Bool {
+  game.school.any(fish => is_settled(fish)) and match star {
+    :wish_list => has_wish_list(game.school)
+    :no_losses => game.losses().is_empty()
+    :balanced => stays_safe_unattended(game)
+  }
+}
+
+table remark(stars: Int) -> Str {
+  0    => "\"Nearly everyone's first tank goes like that,\" she says. \"Now you know why.\""
+  1    => "\"It's a start,\" she says. \"Next time, let the filter set the pace.\""
+  2    => "\"Not bad at all,\" she says. \"You're very nearly a fishkeeper.\""
+  else => "\"You don't keep fish,\" she says. \"You keep bacteria.\" She means it as praise."
+}
+
+pub fn write(game: Game) -> Text {
+  var lines = "", won = 0
+  for star in Star.all {
+    is_star_won = is_won(star, game)
+    if is_star_won { won += 1 }
+    lines.add("  {if is_star_won { "★ won   " } else { "☆ missed" }}  {star.goal}\n")
+  }
+
+  "YOU WON {won} OF {Star.all.size} STARS\n{lines}"
+    + paragraph("You tell the woman at the shop. {remark(won)}")
+}
