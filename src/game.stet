@@ -58,6 +58,7 @@ pub type Game {
   pub readonly strips: Int = 4,
   pub readonly diary: List<Day> = [],
   pub readonly today: List<Outcome> = [],
+  percent_changed_today: Size = 0,
   has_taken_offer: Bool = false,
 }
   // Nobody spends what they don't have.
@@ -86,7 +87,7 @@ pub fn pinches_fed(outcomes: [Outcome]) -> Int {
   outcomes.sum(outcome => if outcome is :fed(eaten, wasted) { eaten + wasted } else { 0 })
 }
 
-pub fn Game.has_frightened_fish(self) -> Bool { percent_changed(@today) > gentle_percent }
+pub fn Game.has_frightened_fish(self) -> Bool { @percent_changed_today > gentle_percent }
 
 fn Game.refusal(self, action: Action) -> Refusal? {
   match action {
@@ -133,6 +134,7 @@ pub fn Game.act(edit self, action: Action) -> Outcome {
   }
 
   @today.push(outcome)
+  @percent_changed_today += percent_changed([outcome])
   outcome
 }
 
@@ -225,6 +227,7 @@ fn Game.end_day(edit self) -> List<Loss> {
 
   @diary.push(@page(losses))
   @today.clear()
+  @percent_changed_today = 0
   if @is_payday() { @dollars += weekly_dollars }
   losses
 }

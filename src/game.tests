@@ -40,6 +40,7 @@ test "changing more than half of the water in a day frightens the fish" {
   _ = game.act(:change_water(second))
   _ = game.end_day()
   expect game.school[0].is_hiding == (second == 26)
+  expect not game.has_frightened_fish()
 }
 
 test "a dead fish is netted out, and its name isn't used again" {

@@ -30,7 +30,7 @@ fn wasted_food(days: [Day]) -> Text {
   wasted = outcomes.sum(outcome => if outcome is :fed(_, pinches) { pinches } else { 0 })
   if wasted == 0 { return "" }
   bullet(
-    "Of the food you gave, {wasted} of {pinches_fed(outcomes).with_noun("pinch", "pinches")} went uneaten. "
+    "Of the food you gave, {wasted.with_commas()} of {pinches_fed(outcomes).with_noun("pinch", "pinches")} went uneaten. "
       + "That rots into ammonia, which hurts fish, but in a tank without any it safely grows bacteria."
   )
 }

@@ -9,3 +9,20 @@ expect_text() {
 printf 'buy glimmerpip\nfeed\nnext 7\n' | "$PROGRAM" > out
 expect_text 'You carry Pip home'
 expect_text '== Day 8 of 42'
+expect_text "WHAT YOU COULDN'T SEE"
+
+# The most food that the first day's money buys, left to rot for the whole game.
+{
+  printf 'buy 10 food\nfeed 999\nfeed 999\nfeed 202\n'
+  yes 'next 999' | head -n 6
+} | "$PROGRAM" > out
+expect_text '2,200 of 2,200 pinches went uneaten'
+expect_text 'YOU WON 0 OF 3 STARS'
+
+# Water changes are free, so nothing limits how many a day can hold.
+yes 'change 1' | head -n 500000 | timeout 30 "$PROGRAM" > out
+expect_text 'changed water │+│'
+
+# A very long line is one unknown command.
+head -c 20000000 /dev/zero | tr '\0' a | "$PROGRAM" > out
+expect_text "I don't know that one."
