@@ -108,6 +108,7 @@ pub fn Game.act(edit self, action: Action) -> Outcome {
   }
 
   claim if fails { identical(self, old self) }
+  claim if action is :change_water(percent) { @tank.is_diluted_from(old @tank, percent) }
 
   // Nothing that's done by day kills a fish, or changes how it looked that morning.
   claim @school.size >= (old @school).size

@@ -125,3 +125,23 @@ test "the tank's record matches what the player did" (plan: List<(Action, Nights
   expect 3_000 * pinches
     == game.tank.record.sum(entry => if entry is :entered(:feeding, amount) { amount } else { 0 })
 }
+
+test "however bad things get, fresh water, clean gravel and a fast see every fish through the night" (
+  plan: List<(Action, Nights)>,
+  rotting: Count,
+) {
+  var game = Game.new()
+  _ = game.act(:buy(:fish(:moonveil), 1))
+  _ = game.act(:buy(:supply(:food), 4))
+  _ = game.act(:feed(rotting))
+  for (action, nights) in plan {
+    _ = game.act(action) catch _ { continue }
+    for _ in 0..nights {
+      _ = game.end_day()
+      var rescued = copy game
+      _ = rescued.act(:change_water(100))
+      for _ in 0..5 { _ = rescued.act(:vacuum) }
+      expect rescued.end_day().all(loss => loss.death is :starved)
+    }
+  }
+}

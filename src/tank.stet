@@ -101,18 +101,20 @@ pub fn Tank.remove_part(edit self, way: WayOut, pool: Pool, percent: Percent) {
   @remove(way, pool, @part(pool, percent))
 }
 
-// Tap water holds no nitrogen, so refilling adds none.
-pub fn Tank.change_water(edit self, percent: Percent) {
-  // The same part of everything dissolved goes, to within a microgram, and nothing else does.
-  claim every pool: Pool {
-    spec before = (old self).amount(pool)
-    spec removed = before - @amount(pool)
+// The same part of everything dissolved has gone, to within a microgram, and nothing else has.
+pub spec fn Tank.is_diluted_from(self, before: Tank, percent: Int) -> Bool {
+  every pool: Pool {
     if pool is :ammonia | :nitrite | :nitrate {
-      100 * removed <= percent * before < 100 * (removed + 1)
+      0 <= percent * before.amount(pool) - 100 * (before.amount(pool) - @amount(pool)) < 100
     } else {
-      removed == 0
+      @amount(pool) == before.amount(pool)
     }
   }
+}
+
+// Tap water holds no nitrogen, so refilling adds none.
+pub fn Tank.change_water(edit self, percent: Percent) {
+  claim @is_diluted_from(old self, percent)
 
   @remove_part(:water_change, :ammonia, percent)
   @remove_part(:water_change, :nitrite, percent)
