@@ -12,7 +12,28 @@
 2. When I change part of the water, that same part of the ammonia, the nitrite and the nitrate goes,
    and nothing else does.
 3. Bad water never kills a fish unless I was shown its distress and had a turn to act.
-4. If I get the water clean in that turn, the water doesn't kill it.
+4. That turn is enough. With fresh water, clean gravel and no food, the water kills no fish that night.
 5. I never spend money, food or strips that I don't have, and a refused command costs me nothing.
-6. The bacteria can't be hurried: they grow slowly, and only on what they eat.
+6. The bacteria grow slowly, and only on what they eat.
 7. Patience wins. Rushing kills fish, and so can a thorough cleaning.
+
+## Other rules
+- Nothing is random, and nothing is saved. The end of input counts as `quit`.
+- Blank lines are ignored, and capitals don't matter. Commands can be cut to their first letter,
+  apart from `scrub` and `quit`. A count is from 1 to 999, and a water change from 1% to 100%.
+- The game starts with 4 strips and 200 pinches of food. $5 arrives on days 8, 15, 22, 29 and 36.
+- `next N` stops early for pocket money, a death, a fish in distress or starving, or too little food.
+- Fish are judged on the water at the end of each night, and show the effect all the next day.
+- A fish is poisoned faster the worse the water is, and mends in clean water.
+- An unfed fish begs after 2 nights, is starving after 6, and dies on the 10th. The hungriest eat
+  first, and two thirds of a full ration is enough to live on.
+- Uneaten food rots into ammonia, even in a tank with no fish. Tap water holds no nitrogen.
+- Water changes are free. After more than 50% in one day, the fish eat nothing on the next.
+- `vacuum` takes 75% of the muck, 90% of the algae and 5% of the bacteria. `scrub` changes all of
+  the water, and takes all of the muck and algae and 99% of the bacteria.
+- From day 29, Dad pays $10 for a scrub, once.
+- A trace of bacteria arrives from the air each night, and the shop's starter adds more. A little
+  nitrate escapes as gas. Dead fish are netted out at once.
+- A finished game earns a star each for the whole wish list, for no deaths, and for a tank that could
+  go another week on food alone. A fish counts once it has spent 7 nights in the tank, and no star is
+  won without such a fish.
