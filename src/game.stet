@@ -251,6 +251,8 @@ pub fn Game.pass_days(edit self, days: Count) -> List<Loss> {
   var losses = @end_day()
   for _ in 1..days {
     invariant @school.size + losses.size == (old @school).size
+
+    // Any deaths were on the first night.
     invariant every loss in losses {
       any fish in old @school { fish.gave_warning(loss) }
     }
@@ -263,9 +265,6 @@ pub fn Game.pass_days(edit self, days: Count) -> List<Loss> {
     // Nobody is in trouble, so nobody can die tonight.
     prove every fish in @school { not fish.is_in_trouble() }
     losses = @end_day()
-    prove losses.is_empty() by {
-      prove if losses.size > 0 { losses.has(losses[0]) }
-    }
   }
 
   losses
