@@ -101,6 +101,10 @@ pub fn share_food(edit school: [Fish], pinches: Size) -> Size {
   pinches
 }
 
+pub spec fn is_clean(water: Water) -> Bool {
+  water.ammonia < 250 and water.nitrite < 200 and water.nitrate < 10_000
+}
+
 // Returns what killed the fish, if it doesn't live through the night. A fish that's had a fright
 // hides all the next day.
 pub fn Fish.sleep(edit self, water: Water, had_fright: Bool) -> Death? {
@@ -109,9 +113,7 @@ pub fn Fish.sleep(edit self, water: Water, had_fright: Bool) -> Death? {
   claim if result is some(:starved) { (old self).belly() is :starving }
 
   // However ill a fish is, it isn't killed by clean water.
-  claim if water.ammonia < 250 and water.nitrite < 200 and water.nitrate < 10_000 {
-    result is not some(:poisoned(_))
-  }
+  claim if is_clean(water) { result is not some(:poisoned(_)) }
 
   was_dying = @health is :dying(_)
   was_starving = @belly() is :starving
@@ -146,6 +148,7 @@ pub spec fn Fish.gave_warning(self, loss: Loss) -> Bool {
 // Takes out the fish that die in the night, and returns them.
 pub fn sleep_all(edit school: List<Fish>, water: Water, had_fright: Bool) -> List<Loss> {
   claim school.size + result.size == (old school).size
+  claim if is_clean(water) { result.all(loss => loss.death is :starved) }
   claim every loss in result {
     any fish in old school { fish.gave_warning(loss) }
   }

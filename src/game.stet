@@ -1,6 +1,6 @@
 // The state of a game, what the player can do in a day, and what the night brings.
 import ./cycle
-import ./fish { Fish, Loss, Species, share_food, sleep_all }
+import ./fish { Fish, Loss, Species, is_clean, share_food, sleep_all }
 import ./shop { Item }
 import ./tank { Micrograms, Percent, Tank, Water }
 
@@ -220,6 +220,9 @@ fn Game.end_day(edit self) -> List<Loss> {
   claim every loss in result {
     any fish in old @school { fish.gave_warning(loss) }
   }
+
+  // A night that ends with clean water poisons nobody.
+  claim if is_clean(@tank.water()) { result.all(loss => loss.death is :starved) }
 
   had_fright = @has_frightened_fish()
   cycle.pass_night(edit @tank)
