@@ -110,6 +110,9 @@ pub fn Game.act(edit self, action: Action) -> Outcome {
   claim if fails { identical(self, old self) }
   claim if action is :change_water(percent) { @tank.is_diluted_from(old @tank, percent) }
 
+  // A strip reads the water as it is at that moment.
+  claim if succeeds and action is :use_strip { result == :tested(old @tank.water()) }
+
   // Nothing that's done by day kills a fish, or changes how it looked that morning.
   claim @school.size >= (old @school).size
   claim every at in 0..(old @school).size { @school[at].looks_like((old @school)[at]) }

@@ -7,6 +7,14 @@ fn Tank.with_everywhere(amount: Micrograms) -> Tank {
 expect Tank.new().pools.size == Pool.all.size
 expect Tank.new().water() == Water {}
 
+test "each level is its own pool, spread through forty litres" {
+  var tank = Tank.new()
+  tank.add(:feeding, :ammonia, 4_039)
+  tank.add(:feeding, :nitrite, 8_000)
+  tank.add(:feeding, :nitrate, 12_000)
+  expect tank.water() == Water { ammonia: 100, nitrite: 200, nitrate: 300 }
+}
+
 test "changing a quarter of the water takes a quarter of what's dissolved, and records it" {
   var tank = Tank.with_everywhere(40_000)
   tank.change_water(25)
