@@ -98,6 +98,27 @@ fn Game.refusal(self, action: Action) -> Refusal? {
   }
 }
 
+// The dollars, pinches and strips that an action gains or uses up, apart from Dad's reward.
+spec fn dollars_gained(action: Action) -> Int {
+  if action is :buy(item, count) { -item.dollars() * count } else { 0 }
+}
+
+spec fn pinches_gained(action: Action) -> Int {
+  match action {
+    :feed(pinches) => -pinches
+    :buy(:supply(:food), tubs) => 200 * tubs
+    else => 0
+  }
+}
+
+spec fn strips_gained(action: Action) -> Int {
+  match action {
+    :use_strip => -1
+    :buy(:supply(:strips), packs) => 4 * packs
+    else => 0
+  }
+}
+
 pub fn Game.act(edit self, action: Action) -> Outcome {
   // An action is refused just when the player can't pay for it, and then it costs nothing.
   claim fails == match action {
@@ -108,6 +129,19 @@ pub fn Game.act(edit self, action: Action) -> Outcome {
   }
 
   claim if fails { identical(self, old self) }
+
+  // Otherwise the player pays in full, and gets the food and the strips that were paid for.
+  spec earns_reward = action is :scrub and (old self).day() >= 29 and not old @has_taken_offer
+  claim if succeeds {
+    @dollars == old @dollars + dollars_gained(action) + (if earns_reward { 10 } else { 0 })
+      and @pinches == old @pinches + pinches_gained(action)
+      and @strips == old @strips + strips_gained(action)
+  }
+
+  // Dad only pays once, and nothing in the shop is free.
+  claim @has_taken_offer == (old @has_taken_offer or earns_reward)
+  claim if succeeds and action is :buy(_, count) { @dollars <= old @dollars - count }
+
   claim if action is :change_water(percent) { @tank.is_diluted_from(old @tank, percent) }
 
   // A strip reads the water as it is at that moment.
@@ -124,11 +158,7 @@ pub fn Game.act(edit self, action: Action) -> Outcome {
       @tank.change_water(percent)
       :changed_water(percent)
     }
-    :buy(item, count) => {
-      @dollars -= item.dollars() * count
-      for _ in 0..count { @bring_home(item) }
-      :bought(item, count)
-    }
+    :buy(item, count) => @buy(item, count)
     :use_strip => {
       @strips -= 1
       :tested(@tank.water())
@@ -176,6 +206,20 @@ fn Game.scrub(edit self) -> Outcome {
   }
 
   :scrubbed(was_paid)
+}
+
+fn Game.buy(edit self, item: Item, count: Count) -> Outcome {
+  require item.dollars() * count <= @dollars
+
+  @dollars -= item.dollars() * count
+  for done in 0..count {
+    invariant @pinches == old @pinches + (if item is :supply(:food) { 200 * done } else { 0 })
+    invariant @strips == old @strips + (if item is :supply(:strips) { 4 * done } else { 0 })
+
+    @bring_home(item)
+  }
+
+  :bought(item, count)
 }
 
 fn Game.times_bought(self, species: Species) -> Size {
@@ -226,6 +270,11 @@ fn Game.end_day(edit self) -> List<Loss> {
 
   // A night that ends with clean water poisons nobody.
   claim if is_clean(@tank.water()) { result.all(loss => loss.death is :starved) }
+
+  // A night costs nothing, and only brings money before days 8, 15, 22, 29 and 36.
+  claim @dollars == old @dollars + if @day() is 8 | 15 | 22 | 29 | 36 { 5 } else { 0 }
+  claim @pinches == old @pinches and @strips == old @strips
+  claim @has_taken_offer == old @has_taken_offer
 
   had_fright = @has_frightened_fish()
   cycle.pass_night(edit @tank)

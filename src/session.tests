@@ -1,5 +1,7 @@
 import ./fish { Poison, Species }
 
+fn one_line(text: Str) -> Text { text.words().list().join(" ") }
+
 test "a first day" {
   var session = Session.new()
   expect session.reply("feed").starts_with("No fish wants food now.")
@@ -19,6 +21,50 @@ test "feed uses up the last of the food, and then says that there's none" {
   for line in ["feed 199", "buy moonveil"] { _ = session.reply(line) }
   expect session.reply("feed").starts_with("You drop in 1 pinch.")
   expect session.reply("feed") == "You have 0 pinches left. The shop sells food.\n"
+}
+
+test "the shop charges the price that it lists" {
+  (item, dollars) = each(
+    ("glimmerpip", 2),
+    ("mudwhisker", 3),
+    ("emberfin", 4),
+    ("moonveil", 12),
+    ("plant", 3),
+    ("starter", 6),
+    ("strips", 2),
+    ("food", 2),
+  )
+
+  var session = Session.new()
+  expect one_line(session.reply("shop")).contains(" {item} ${dollars} ")
+  expect session.reply("buy 11 {item}") == "That costs ${11 * dollars}, and you have $20.\n"
+  expect one_line(session.reply("buy {item}")).ends_with("You have ${20 - dollars} left.")
+}
+
+test "a line that's refused, or only asks to see something, changes nothing" {
+  var session = Session.new()
+  for line in ["test", "test", "test", "test", "buy moonveil", "feed 200"] {
+    _ = session.reply(line)
+  }
+
+  before = copy session.game
+  (line, start) = each(
+    ("test", "You have no strips left."),
+    ("feed 1", "You have 0 pinches left."),
+    ("feed", "No fish wants food now."),
+    ("buy 3 plants", "That costs $9, and you have $8."),
+    ("buy shark", "Try buy plant"),
+    ("feed 1 2", "Try feed"),
+    ("change 1 2", "Try change 25"),
+    ("next 1 2", "Try next"),
+    ("dance", "I don't know that one."),
+    ("look", "== Day 1 of 42 == $8, 0 strips, 0 pinches of food"),
+    ("shop", "You have $8."),
+    ("help", "Do as much as you like"),
+  )
+
+  expect session.reply(line).starts_with(start)
+  expect session.game == before and not session.is_over()
 }
 
 test "Dad makes his offer in the fifth week" {
