@@ -2,7 +2,7 @@
 import ./cycle
 import ./fish { Fish, Loss, Species, is_clean, share_food, sleep_all }
 import ./shop { Item }
-import ./tank { Micrograms, Percent, Tank, Water }
+import ./tank { Micrograms, Percent, Pool, Tank, Water }
 
 pub const last_day = 42
 pub const weekly_dollars = 5
@@ -119,6 +119,42 @@ spec fn strips_gained(action: Action) -> Int {
   }
 }
 
+// The micrograms of nitrogen that came into a pool.
+spec fn added(outcome: Outcome, pool: Pool) -> Int {
+  match (outcome, pool) {
+    (:fed(eaten, _), :meals) => 3_000 * eaten
+    (:fed(_, wasted), :muck) => 3_000 * wasted
+    (:bought(:fish(species), count), :fish) => species.body * count
+    (:bought(:supply(:plant), count), :plants) => 50_000 * count
+    (:bought(:supply(:starter), count), :ammonia_eaters | :nitrite_eaters) => 250 * count
+    else => 0
+  }
+}
+
+spec fn percent_removed(action: Action, pool: Pool) -> Int {
+  match (action, pool) {
+    (:change_water(percent), :ammonia | :nitrite | :nitrate) => percent
+    (:vacuum, :muck) => 75
+    (:vacuum, :algae) => 90
+    (:vacuum, :ammonia_eaters | :nitrite_eaters) => 5
+    (:scrub, :ammonia | :nitrite | :nitrate | :muck | :algae) => 100
+    (:scrub, :ammonia_eaters | :nitrite_eaters) => 99
+    else => 0
+  }
+}
+
+// The outcome tells of this action, and of no more or less than was asked for.
+spec fn is_outcome_of(outcome: Outcome, action: Action) -> Bool {
+  match action {
+    :feed(pinches) => outcome is :fed(eaten, wasted) and eaten + wasted == pinches
+    :change_water(percent) => outcome == :changed_water(percent)
+    :buy(item, count) => outcome == :bought(item, count)
+    :use_strip => outcome is :tested(_)
+    :vacuum => outcome is :vacuumed
+    :scrub => outcome is :scrubbed(_)
+  }
+}
+
 pub fn Game.act(edit self, action: Action) -> Outcome {
   // An action is refused just when the player can't pay for it, and then it costs nothing.
   claim fails == match action {
@@ -130,7 +166,8 @@ pub fn Game.act(edit self, action: Action) -> Outcome {
 
   claim if fails { identical(self, old self) }
 
-  // Otherwise the player pays in full, and gets the food and the strips that were paid for.
+  // Otherwise it's carried out, and the player pays in full and gets what was paid for.
+  claim if succeeds { is_outcome_of(result, action) }
   spec earns_reward = action is :scrub and (old self).day() >= 29 and not old @has_taken_offer
   claim if succeeds {
     @dollars == old @dollars + dollars_gained(action) + (if earns_reward { 10 } else { 0 })
@@ -142,7 +179,19 @@ pub fn Game.act(edit self, action: Action) -> Outcome {
   claim @has_taken_offer == (old @has_taken_offer or earns_reward)
   claim if succeeds and action is :buy(_, count) { @dollars <= old @dollars - count }
 
+  // Whatever part of the water an action changes, that part of everything dissolved goes.
   claim if action is :change_water(percent) { @tank.is_diluted_from(old @tank, percent) }
+  claim if action is :scrub { @tank.dissolved() == 0 }
+
+  // Each pool gains just what the action puts in, and loses just the part that it takes out.
+  claim if succeeds {
+    every pool: Pool {
+      @tank.amount(pool)
+        == (old @tank).amount(pool)
+          + added(result, pool)
+          - (old @tank).amount(pool) * percent_removed(action, pool) / 100
+    }
+  }
 
   // A strip reads the water as it is at that moment.
   claim if succeeds and action is :use_strip { result == :tested(old @tank.water()) }
@@ -215,6 +264,9 @@ fn Game.buy(edit self, item: Item, count: Count) -> Outcome {
   for done in 0..count {
     invariant @pinches == old @pinches + (if item is :supply(:food) { 200 * done } else { 0 })
     invariant @strips == old @strips + (if item is :supply(:strips) { 4 * done } else { 0 })
+    invariant every pool: Pool {
+      @tank.amount(pool) == (old @tank).amount(pool) + done * added(:bought(item, 1), pool)
+    }
 
     @bring_home(item)
   }

@@ -101,6 +101,26 @@ test "vacuuming spares the bacteria, and scrubbing doesn't" {
   expect game.tank.water() == Water {} and game.has_frightened_fish()
 }
 
+// A game whose tank holds the same amount in every pool.
+fn game_with_everywhere(amount: Micrograms) -> Game {
+  var game = Game.new()
+  for pool in Pool.all { game.tank.add(:feeding, pool, amount) }
+  game
+}
+
+test "each kind of cleaning takes its own part of each pool" {
+  // The pools are in Pool's order: what's dissolved, bacteria, fish, meals, muck, algae and plants.
+  (action, left) = each(
+    (Action.change_water(30), [700, 700, 700, 1000, 1000, 1000, 1000, 1000, 1000, 1000]),
+    (Action.vacuum, [1000, 1000, 1000, 950, 950, 1000, 1000, 250, 100, 1000]),
+    (Action.scrub, [0, 0, 0, 10, 10, 1000, 1000, 0, 0, 1000]),
+  )
+
+  var game = game_with_everywhere(1_000)
+  _ = game.act(action)
+  expect Pool.all.all(pool => game.tank.amount(pool) == left[Int(pool)])
+}
+
 test "Dad pays for one scrub, and not before he has offered to" {
   var early = Game.new()
   expect early.act(:scrub) == :scrubbed(false) and early.dollars == 20

@@ -64,6 +64,10 @@ pub fn Tank.new() -> Tank { Tank { pools: [0; 10], record: [] } }
 
 pub fn Tank.amount(self, pool: Pool) -> Micrograms { @pools[Int(pool)] }
 
+pub spec fn Tank.dissolved(self) -> Int {
+  @amount(:ammonia) + @amount(:nitrite) + @amount(:nitrate)
+}
+
 pub fn Tank.water(self) -> Water {
   Water {
     ammonia: @amount(:ammonia) / litres,
