@@ -7,10 +7,14 @@ fn milligrams(amount: Micrograms) -> Text {
 }
 
 fn came_in(tank: Tank, way: WayIn) -> Micrograms {
+  claim result == tank.total_in(way)
+
   tank.record.sum(entry => if entry is :entered(by, amount) and by == way { amount } else { 0 })
 }
 
 fn went_out(tank: Tank, way: WayOut) -> Micrograms {
+  claim result == tank.total_out(way)
+
   tank.record.sum(entry => if entry is :left(by, amount) and by == way { amount } else { 0 })
 }
 

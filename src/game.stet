@@ -2,7 +2,7 @@
 import ./cycle
 import ./fish { Fish, Loss, Species, is_clean, share_food, sleep_all }
 import ./shop { Item }
-import ./tank { Micrograms, Percent, Pool, Tank, Water }
+import ./tank { Micrograms, Percent, Pool, Tank, Water, WayIn, WayOut }
 
 pub const last_day = 42
 pub const weekly_dollars = 5
@@ -143,6 +143,26 @@ spec fn percent_removed(action: Action, pool: Pool) -> Int {
   }
 }
 
+// The micrograms of nitrogen that an action brings in by one way.
+spec fn brought_in(action: Action, way: WayIn) -> Int {
+  match (action, way) {
+    (:feed(pinches), :feeding) => 3_000 * pinches
+    (:buy(:fish(species), count), :new_fish) => species.body * count
+    (:buy(:supply(:plant), count), :new_plants) => 50_000 * count
+    (:buy(:supply(:starter), count), :starter) => 500 * count
+    else => 0
+  }
+}
+
+spec fn may_take_out(action: Action, way: WayOut) -> Bool {
+  match action {
+    :change_water(_) => way is :water_change
+    :vacuum => way is :vacuuming
+    :scrub => way is :scrubbing | :water_change
+    else => false
+  }
+}
+
 // The outcome tells of this action, and of no more or less than was asked for.
 spec fn is_outcome_of(outcome: Outcome, action: Action) -> Bool {
   match action {
@@ -193,6 +213,21 @@ pub fn Game.act(edit self, action: Action) -> Outcome {
     }
   }
 
+  // The record names the action as the cause of all that, and nothing else.
+  claim if succeeds {
+    every way: WayIn {
+      @tank.total_in(way) == (old @tank).total_in(way) + brought_in(action, way)
+    }
+  }
+
+  claim every way: WayOut {
+    may_take_out(action, way) or @tank.total_out(way) == (old @tank).total_out(way)
+  }
+
+  claim if action is :scrub {
+    @tank.total_out(:water_change) == (old @tank).total_out(:water_change) + (old @tank).dissolved()
+  }
+
   // A strip reads the water as it is at that moment.
   claim if succeeds and action is :use_strip { result == :tested(old @tank.water()) }
 
@@ -233,6 +268,10 @@ fn Game.feed(edit self, pinches: Count) -> Outcome {
 
 // Takes out most of the dirt, and the few bacteria that live in it.
 fn Game.vacuum(edit self) -> Outcome {
+  claim every way: WayOut {
+    way is :vacuuming or @tank.total_out(way) == (old @tank).total_out(way)
+  }
+
   @tank.remove_part(:vacuuming, :muck, 75)
   @tank.remove_part(:vacuuming, :algae, 90)
   @tank.remove_part(:vacuuming, :ammonia_eaters, 5)
@@ -242,6 +281,13 @@ fn Game.vacuum(edit self) -> Outcome {
 
 // Leaves the water perfect, and almost nothing alive to keep it so.
 fn Game.scrub(edit self) -> Outcome {
+  claim every way: WayOut {
+    way is :scrubbing
+      or @tank.total_out(way)
+        == (old @tank).total_out(way)
+          + if way is :water_change { (old @tank).dissolved() } else { 0 }
+  }
+
   @tank.change_water(100)
   @tank.remove_part(:scrubbing, :muck, 100)
   @tank.remove_part(:scrubbing, :algae, 100)
@@ -257,16 +303,26 @@ fn Game.scrub(edit self) -> Outcome {
   :scrubbed(was_paid)
 }
 
+// The tank has gained `count` of the item, which its record shows, and has lost nothing.
+spec fn is_stocked(before: Tank, after: Tank, item: Item, count: Int) -> Bool {
+  (every pool: Pool {
+    after.amount(pool) == before.amount(pool) + count * added(:bought(item, 1), pool)
+  })
+    and (every way: WayIn {
+      after.total_in(way) == before.total_in(way) + count * brought_in(:buy(item, 1), way)
+    })
+    and every way: WayOut { after.total_out(way) == before.total_out(way) }
+}
+
 fn Game.buy(edit self, item: Item, count: Count) -> Outcome {
   require item.dollars() * count <= @dollars
+  claim is_stocked(old @tank, @tank, item, count)
 
   @dollars -= item.dollars() * count
   for done in 0..count {
     invariant @pinches == old @pinches + (if item is :supply(:food) { 200 * done } else { 0 })
     invariant @strips == old @strips + (if item is :supply(:strips) { 4 * done } else { 0 })
-    invariant every pool: Pool {
-      @tank.amount(pool) == (old @tank).amount(pool) + done * added(:bought(item, 1), pool)
-    }
+    invariant is_stocked(old @tank, @tank, item, done)
 
     @bring_home(item)
   }
@@ -279,6 +335,8 @@ fn Game.times_bought(self, species: Species) -> Size {
 }
 
 fn Game.bring_home(edit self, item: Item) {
+  claim is_stocked(old @tank, @tank, item, 1)
+
   match item {
     :fish(species) => {
       @school.push(Fish.new(shop.name_for(species, @times_bought(species)), species))

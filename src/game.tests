@@ -121,6 +121,13 @@ test "each kind of cleaning takes its own part of each pool" {
   expect Pool.all.all(pool => game.tank.amount(pool) == left[Int(pool)])
 }
 
+test "both kinds of the starter's bacteria are recorded as the starter's" {
+  var game = Game.new()
+  _ = game.act(:buy(:supply(:starter), 1))
+  expect game.tank.record == [:entered(:starter, 250), :entered(:starter, 250)]
+  expect game.tank.amount(each(cycle.Colony.all).cells) == 250
+}
+
 test "Dad pays for one scrub, and not before he has offered to" {
   var early = Game.new()
   expect early.act(:scrub) == :scrubbed(false) and early.dollars == 20

@@ -68,6 +68,15 @@ pub spec fn Tank.dissolved(self) -> Int {
   @amount(:ammonia) + @amount(:nitrite) + @amount(:nitrate)
 }
 
+// All that the record says has come in, or gone out, by one way.
+pub spec fn Tank.total_in(self, way: WayIn) -> Int {
+  @record.sum(entry => if entry is :entered(by, amount) and by == way { amount } else { 0 })
+}
+
+pub spec fn Tank.total_out(self, way: WayOut) -> Int {
+  @record.sum(entry => if entry is :left(by, amount) and by == way { amount } else { 0 })
+}
+
 pub fn Tank.water(self) -> Water {
   Water {
     ammonia: @amount(:ammonia) / litres,
@@ -119,6 +128,12 @@ pub spec fn Tank.is_diluted_from(self, before: Tank, percent: Int) -> Bool {
 // Tap water holds no nitrogen, so refilling adds none.
 pub fn Tank.change_water(edit self, percent: Percent) {
   claim @is_diluted_from(old self, percent)
+  claim every way: WayOut {
+    way is :water_change or @total_out(way) == (old self).total_out(way)
+  }
+
+  claim @total_out(:water_change) + @dissolved()
+    == (old self).total_out(:water_change) + (old self).dissolved()
 
   @remove_part(:water_change, :ammonia, percent)
   @remove_part(:water_change, :nitrite, percent)
