@@ -1,4 +1,6 @@
 // The state of a game, what the player can do in a day, and what the night brings.
+part effects
+
 import ./cycle
 import ./fish { Fish, Loss, Species, is_clean, share_food, sleep_all }
 import ./shop { Item }
@@ -95,83 +97,6 @@ fn Game.refusal(self, action: Action) -> Refusal? {
     :use_strip if @strips == 0 => :no_strips
     :buy(item, count) if item.dollars() * count > @dollars => :too_dear(item.dollars() * count)
     else => none
-  }
-}
-
-// The dollars, pinches and strips that an action gains or uses up, apart from Dad's reward.
-spec fn dollars_gained(action: Action) -> Int {
-  if action is :buy(item, count) { -item.dollars() * count } else { 0 }
-}
-
-spec fn pinches_gained(action: Action) -> Int {
-  match action {
-    :feed(pinches) => -pinches
-    :buy(:supply(:food), tubs) => 200 * tubs
-    else => 0
-  }
-}
-
-spec fn strips_gained(action: Action) -> Int {
-  match action {
-    :use_strip => -1
-    :buy(:supply(:strips), packs) => 4 * packs
-    else => 0
-  }
-}
-
-// The micrograms of nitrogen that came into a pool.
-spec fn added(outcome: Outcome, pool: Pool) -> Int {
-  match (outcome, pool) {
-    (:fed(eaten, _), :meals) => 3_000 * eaten
-    (:fed(_, wasted), :muck) => 3_000 * wasted
-    (:bought(:fish(species), count), :fish) => species.body * count
-    (:bought(:supply(:plant), count), :plants) => 50_000 * count
-    (:bought(:supply(:starter), count), :ammonia_eaters | :nitrite_eaters) => 250 * count
-    else => 0
-  }
-}
-
-spec fn percent_removed(action: Action, pool: Pool) -> Int {
-  match (action, pool) {
-    (:change_water(percent), :ammonia | :nitrite | :nitrate) => percent
-    (:vacuum, :muck) => 75
-    (:vacuum, :algae) => 90
-    (:vacuum, :ammonia_eaters | :nitrite_eaters) => 5
-    (:scrub, :ammonia | :nitrite | :nitrate | :muck | :algae) => 100
-    (:scrub, :ammonia_eaters | :nitrite_eaters) => 99
-    else => 0
-  }
-}
-
-// The micrograms of nitrogen that an action brings in by one way.
-spec fn brought_in(action: Action, way: WayIn) -> Int {
-  match (action, way) {
-    (:feed(pinches), :feeding) => 3_000 * pinches
-    (:buy(:fish(species), count), :new_fish) => species.body * count
-    (:buy(:supply(:plant), count), :new_plants) => 50_000 * count
-    (:buy(:supply(:starter), count), :starter) => 500 * count
-    else => 0
-  }
-}
-
-spec fn may_take_out(action: Action, way: WayOut) -> Bool {
-  match action {
-    :change_water(_) => way is :water_change
-    :vacuum => way is :vacuuming
-    :scrub => way is :scrubbing | :water_change
-    else => false
-  }
-}
-
-// The outcome tells of this action, and of no more or less than was asked for.
-spec fn is_outcome_of(outcome: Outcome, action: Action) -> Bool {
-  match action {
-    :feed(pinches) => outcome is :fed(eaten, wasted) and eaten + wasted == pinches
-    :change_water(percent) => outcome == :changed_water(percent)
-    :buy(item, count) => outcome == :bought(item, count)
-    :use_strip => outcome is :tested(_)
-    :vacuum => outcome is :vacuumed
-    :scrub => outcome is :scrubbed(_)
   }
 }
 
@@ -301,17 +226,6 @@ fn Game.scrub(edit self) -> Outcome {
   }
 
   :scrubbed(was_paid)
-}
-
-// The tank has gained `count` of the item, which its record shows, and has lost nothing.
-spec fn is_stocked(before: Tank, after: Tank, item: Item, count: Int) -> Bool {
-  (every pool: Pool {
-    after.amount(pool) == before.amount(pool) + count * added(:bought(item, 1), pool)
-  })
-    and (every way: WayIn {
-      after.total_in(way) == before.total_in(way) + count * brought_in(:buy(item, 1), way)
-    })
-    and every way: WayOut { after.total_out(way) == before.total_out(way) }
 }
 
 fn Game.buy(edit self, item: Item, count: Count) -> Outcome {
