@@ -1,7 +1,7 @@
 // The nitrogen cycle: what happens in the tank each night, out of the player's sight.
 //
 //   meals, muck -> ammonia -> nitrite -> nitrate -> plants, algae, gas
-import ./tank { Micrograms, Percent, Pool, Tank }
+import ./tank { Micrograms, Percent, Pool, Tank, WayIn, WayOut }
 
 // A population of bacteria is measured by the nitrogen in its cells. It can eat `appetite` times
 // that in a night, and keeps a twentieth of what it eats.
@@ -46,6 +46,25 @@ fn make_waste(edit tank: Tank) {
 }
 
 fn grow_colony(edit tank: Tank, colony: Colony) {
+  // A colony keeps a twentieth of the food that goes, and passes the rest on. Some of it dies.
+  spec grown = (old tank).amount(colony.cells)
+  claim 0 <= (old tank).amount(colony.food) - tank.amount(colony.food) <= 10 * grown
+  claim every pool: Pool {
+    eaten = (old tank).amount(colony.food) - tank.amount(colony.food)
+    tank.amount(pool) - (old tank).amount(pool)
+      == if pool == colony.cells {
+        eaten / 20 - grown * 9 / 100 + 4
+      } else if pool == colony.waste {
+        eaten - eaten / 20
+      } else if pool == colony.food {
+        -eaten
+      } else if pool is :muck {
+        grown * 9 / 100
+      } else {
+        0
+      }
+  }
+
   eaten = meal(capacity(tank, colony), tank.amount(colony.food))
   kept = eaten * kept_percent / 100
   shift_part(edit tank, colony.cells, :muck, die_off_percent)
@@ -61,10 +80,33 @@ fn grow_greenery(edit tank: Tank) {
   shift_part(edit tank, :plants, :muck, 1)
 }
 
+// The ammonia that a night makes: most of the day's meals, and a little of the muck.
+spec fn new_ammonia(tank: Tank) -> Int {
+  droppings = tank.amount(:meals) / 5
+  tank.amount(:meals) - droppings + (tank.amount(:muck) + droppings) * 12 / 100
+}
+
+// Apart from the trace that drifts in, neither colony has grown by more than half, or by more than
+// a twentieth of its own food that has gone from the water.
+pub spec fn grew_on_food(before: Tank, after: Tank) -> Bool {
+  ammonia_eaten = before.amount(:ammonia) + new_ammonia(before) - after.amount(:ammonia)
+  nitrite_eaten = before.amount(:nitrite) + ammonia_eaten - after.amount(:nitrite)
+  after.amount(:ammonia_eaters) <= before.amount(:ammonia_eaters) + ammonia_eaten / 20 + 4
+    and after.amount(:nitrite_eaters) <= before.amount(:nitrite_eaters) + nitrite_eaten / 20 + 4
+    and 2 * after.amount(:ammonia_eaters) <= 3 * before.amount(:ammonia_eaters) + 8
+    and 2 * after.amount(:nitrite_eaters) <= 3 * before.amount(:nitrite_eaters) + 8
+}
+
 pub fn pass_night(edit tank: Tank) {
-  // Neither colony grows by more than half in a night, apart from the trace that drifts in.
-  claim every colony: Colony {
-    2 * tank.amount(colony.cells) <= 3 * (old tank).amount(colony.cells) + 2 * dust
+  claim grew_on_food(old tank, tank)
+
+  // Only a trace of bacteria comes in, and only gas goes out.
+  claim every way: WayIn {
+    tank.total_in(way) == (old tank).total_in(way) + if way is :dust { 8 } else { 0 }
+  }
+
+  claim every way: WayOut {
+    way is :gas or tank.total_out(way) == (old tank).total_out(way)
   }
 
   make_waste(edit tank)

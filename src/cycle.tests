@@ -28,6 +28,15 @@ test "bacteria don't grow in a tank that's never fed" {
   expect tank.amount(each(Colony.all).cells) < 60
 }
 
+test "with no food of its own, a colony shrinks, whatever else is in the tank" {
+  colony = each(Colony.all)
+  var tank = Tank.new()
+  tank.add(:starter, colony.cells, 1_000)
+  tank.add(:feeding, each(Pool.nitrate, Pool.algae, Pool.plants, Pool.fish), 1_000_000)
+  pass_night(edit tank)
+  expect tank.amount(colony.cells) == 1_000 - 90 + 4
+}
+
 test "a grown colony dwindles when the food stops" {
   var tank = Tank.new()
   _ = mornings(edit tank, 42, 9_000)

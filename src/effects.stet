@@ -89,3 +89,13 @@ spec fn is_stocked(before: Tank, after: Tank, item: Item, count: Int) -> Bool {
     })
     and every way: WayOut { after.total_out(way) == before.total_out(way) }
 }
+
+// The tank has lost the bodies of these fish, which its record shows, and nothing else has changed.
+spec fn is_netted(before: Tank, after: Tank, losses: [Loss]) -> Bool {
+  bodies = losses.sum(loss => loss.species.body)
+  (every pool: Pool { pool is :fish or after.amount(pool) == before.amount(pool) })
+    and (every way: WayIn { after.total_in(way) == before.total_in(way) })
+    and every way: WayOut {
+      after.total_out(way) == before.total_out(way) + if way is :dead_fish { bodies } else { 0 }
+    }
+}

@@ -284,6 +284,16 @@ pub fn Game.history(self) -> List<Day> {
   if @today.is_empty() { @diary } else { @diary + [@page([])] }
 }
 
+fn net_out(edit tank: Tank, losses: [Loss]) {
+  claim is_netted(old tank, tank, losses)
+
+  for at, loss in losses {
+    invariant is_netted(old tank, tank, losses[..at])
+
+    tank.remove(:dead_fish, :fish, loss.species.body)
+  }
+}
+
 // Returns the fish that died in the night.
 fn Game.end_day(edit self) -> List<Loss> {
   // Every fish that's gone is reported, and gave warning on the day that has just ended.
@@ -295,6 +305,21 @@ fn Game.end_day(edit self) -> List<Loss> {
   // A night that ends with clean water poisons nobody.
   claim if is_clean(@tank.water()) { result.all(loss => loss.death is :starved) }
 
+  // The bacteria grow slowly, and only on what they eat.
+  claim cycle.grew_on_food(old @tank, @tank)
+
+  // By night, only a trace of bacteria comes in, and only gas and the dead go out.
+  claim every way: WayIn {
+    @tank.total_in(way) == (old @tank).total_in(way) + if way is :dust { 8 } else { 0 }
+  }
+
+  claim every way: WayOut {
+    way is :gas | :dead_fish or @tank.total_out(way) == (old @tank).total_out(way)
+  }
+
+  claim @tank.total_out(:dead_fish)
+    == (old @tank).total_out(:dead_fish) + result.sum(loss => loss.species.body)
+
   // A night costs nothing, and only brings money before days 8, 15, 22, 29 and 36.
   claim @dollars == old @dollars + if @day() is 8 | 15 | 22 | 29 | 36 { 5 } else { 0 }
   claim @pinches == old @pinches and @strips == old @strips
@@ -303,7 +328,7 @@ fn Game.end_day(edit self) -> List<Loss> {
   had_fright = @has_frightened_fish()
   cycle.pass_night(edit @tank)
   losses = sleep_all(edit @school, @tank.water(), had_fright)
-  for loss in losses { @tank.remove(:dead_fish, :fish, loss.species.body) }
+  net_out(edit @tank, losses)
 
   @diary.push(@page(losses))
   @today.clear()
