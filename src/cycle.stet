@@ -1,6 +1,7 @@
 // The nitrogen cycle: what happens in the tank each night, out of the player's sight.
 //
 //   meals, muck -> ammonia -> nitrite -> nitrate -> plants, algae, gas
+import ./fish { is_clean }
 import ./tank { Micrograms, Percent, Pool, Tank, WayIn, WayOut }
 
 // A population of bacteria is measured by the nitrogen in its cells. It can eat `appetite` times
@@ -97,8 +98,17 @@ pub spec fn grew_on_food(before: Tank, after: Tank) -> Bool {
     and 2 * after.amount(:nitrite_eaters) <= 3 * before.amount(:nitrite_eaters) + 8
 }
 
+// All of the water is new, the fish haven't eaten, and the gravel holds under 60 mg of muck.
+pub spec fn is_fresh(tank: Tank) -> Bool {
+  tank.dissolved() == 0 and tank.amount(:meals) == 0 and tank.amount(:muck) < 60_000
+}
+
 pub fn pass_night(edit tank: Tank) {
   claim grew_on_food(old tank, tank)
+
+  // One night can't foul a fresh tank, however few bacteria it has, and no meal outlasts it.
+  claim if is_fresh(old tank) { is_clean(tank.water()) }
+  claim tank.amount(:meals) == 0
 
   // Only a trace of bacteria comes in, and only gas goes out.
   claim every way: WayIn {

@@ -128,6 +128,9 @@ pub fn Game.act(edit self, action: Action) -> Outcome {
   claim if action is :change_water(percent) { @tank.is_diluted_from(old @tank, percent) }
   claim if action is :scrub { @tank.dissolved() == 0 }
 
+  // A scrub always rescues fish that haven't eaten that day, however bad things have got.
+  claim if action is :scrub and (old @tank).amount(:meals) == 0 { cycle.is_fresh(@tank) }
+
   // Each pool gains just what the action puts in, and loses just the part that it takes out.
   claim if succeeds {
     every pool: Pool {
@@ -305,6 +308,10 @@ fn Game.end_day(edit self) -> List<Loss> {
   // A night that ends with clean water poisons nobody.
   claim if is_clean(@tank.water()) { result.all(loss => loss.death is :starved) }
 
+  // One turn is enough to get such a night, since each day begins with nothing left to digest.
+  claim if cycle.is_fresh(old @tank) { result.all(loss => loss.death is :starved) }
+  claim @tank.amount(:meals) == 0
+
   // The bacteria grow slowly, and only on what they eat.
   claim cycle.grew_on_food(old @tank, @tank)
 
@@ -351,10 +358,17 @@ pub fn Game.pass_days(edit self, days: Count) -> List<Loss> {
     any fish in old @school { fish.gave_warning(loss) }
   }
 
+  // With fresh water, clean gravel and no food, the water kills no fish.
+  claim if cycle.is_fresh(old @tank) { result.all(loss => loss.death is :starved) }
+  claim @tank.amount(:meals) == 0
+
   ration = Count.of(pinches_fed(@today))
   var losses = @end_day()
   for _ in 1..days {
     invariant @school.size + losses.size == (old @school).size
+
+    invariant @tank.amount(:meals) == 0
+    invariant if cycle.is_fresh(old @tank) { losses.all(loss => loss.death is :starved) }
 
     // Any deaths were on the first night.
     invariant every loss in losses {

@@ -31,3 +31,10 @@ test "a dying fish is said to be dying, however hungry or frightened it is" {
   said = describe_school(school, 1).words().list().join(" ")
   expect said.starts_with("! Pip the") and said.contains("close to death")
 }
+
+// The proof that one turn is enough for a rescue needs under 60 mg of muck.
+test "gravel only looks clean when there's too little muck to foul fresh water" {
+  var game = Game.new()
+  _ = game.act(:feed(each(1..=40)))
+  expect describe(game).contains("the gravel is clean") == (game.tank.amount(:muck) < 8_000)
+}
