@@ -99,3 +99,12 @@ spec fn is_netted(before: Tank, after: Tank, losses: [Loss]) -> Bool {
       after.total_out(way) == before.total_out(way) + if way is :dead_fish { bodies } else { 0 }
     }
 }
+
+// The page gives the tank and the fish just as they are in the game.
+spec fn Day.shows(self, game: Game) -> Bool {
+  @water == game.tank.water()
+    and @ammonia_eaters == game.tank.amount(:ammonia_eaters)
+    and @nitrite_eaters == game.tank.amount(:nitrite_eaters)
+    and @fish == game.school.size
+    and @fish_in_trouble == game.school.count(fish => fish.is_in_trouble())
+}

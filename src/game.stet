@@ -156,6 +156,10 @@ pub fn Game.act(edit self, action: Action) -> Outcome {
     @tank.total_out(:water_change) == (old @tank).total_out(:water_change) + (old @tank).dissolved()
   }
 
+  // It goes on today's page of the diary, and earlier pages stay as they were.
+  claim if succeeds { @today == old @today + [result] }
+  claim @diary == old @diary
+
   // A strip reads the water as it is at that moment.
   claim if succeeds and action is :use_strip { result == :tested(old @tank.water()) }
 
@@ -284,6 +288,12 @@ fn Game.page(self, take losses: List<Loss>) -> Day {
 
 // The diary, with a last page for a day that was begun and not finished.
 pub fn Game.history(self) -> List<Day> {
+  claim result.size == @diary.size + if @today.is_empty() { 0 } else { 1 }
+  claim result[..@diary.size] == @diary
+  claim if result.get(@diary.size) is some(page) {
+    page.shows(self) and page.outcomes == @today and page.losses.is_empty()
+  }
+
   if @today.is_empty() { @diary } else { @diary + [@page([])] }
 }
 
@@ -326,6 +336,14 @@ fn Game.end_day(edit self) -> List<Loss> {
 
   claim @tank.total_out(:dead_fish)
     == (old @tank).total_out(:dead_fish) + result.sum(loss => loss.species.body)
+
+  // The diary gains one page, with all that was done that day and how things stand after the night.
+  claim @diary.size == (old @diary).size + 1 and @diary[..(old @diary).size] == old @diary
+  claim @diary.last() is some(page)
+    and page.shows(self)
+    and page.outcomes == old @today
+    and page.losses == result
+  claim @today.is_empty()
 
   // A night costs nothing, and only brings money before days 8, 15, 22, 29 and 36.
   claim @dollars == old @dollars + if @day() is 8 | 15 | 22 | 29 | 36 { 5 } else { 0 }

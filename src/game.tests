@@ -138,6 +138,18 @@ test "Dad pays for one scrub, and not before he has offered to" {
   expect game.act(:scrub) == :scrubbed(false) and game.dollars == 50
 }
 
+test "the history ends with a page for a day that isn't finished" {
+  var game = Game.new()
+  game.tank.add(:starter, :ammonia_eaters, 100)
+  game.tank.add(:starter, :nitrite_eaters, 200)
+  _ = game.end_day()
+  expect game.history().map(day => (day.ammonia_eaters, day.nitrite_eaters)) == [(95, 186)]
+  _ = game.act(:vacuum)
+  expect game.history().map(day => (day.ammonia_eaters, day.nitrite_eaters))
+    == [(95, 186), (91, 177)]
+  expect game.history()[1].outcomes == [:vacuumed]
+}
+
 type Nights = Int where 0 <= it <= 4
 
 test "the tank's record matches what the player did" (plan: List<(Action, Nights)>) {
