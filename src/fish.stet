@@ -105,6 +105,23 @@ pub spec fn is_clean(water: Water) -> Bool {
   water.ammonia < 250 and water.nitrite < 200 and water.nitrate < 10_000
 }
 
+// The poison is at or over what the species can stand.
+spec fn Species.is_hurt_by(self, poison: Poison, water: Water) -> Bool {
+  match poison {
+    :ammonia => water.ammonia >= 5 * @hardiness
+    :nitrite => water.nitrite >= 4 * @hardiness
+    :nitrate => water.nitrate >= 200 * @hardiness
+  }
+}
+
+// The fish looks ill just if the water is bad for it, and its symptoms are those of a real cause.
+pub spec fn Fish.shows(self, water: Water) -> Bool {
+  match @health {
+    :distressed(poison) | :dying(poison) => @species.is_hurt_by(poison, water)
+    :well | :mending => every poison: Poison { not @species.is_hurt_by(poison, water) }
+  }
+}
+
 // Returns what killed the fish, if it doesn't live through the night. A fish that's had a fright
 // hides all the next day.
 pub fn Fish.sleep(edit self, water: Water, had_fright: Bool) -> Death? {
@@ -114,6 +131,10 @@ pub fn Fish.sleep(edit self, water: Water, had_fright: Bool) -> Death? {
 
   // However ill a fish is, it isn't killed by clean water.
   claim if is_clean(water) { result is not some(:poisoned(_)) }
+  claim if result is some(:poisoned(poison)) { @species.is_hurt_by(poison, water) }
+
+  // Bad water never goes unseen.
+  claim if result is none { @shows(water) }
 
   was_dying = @health is :dying(_)
   was_starving = @belly() is :starving
@@ -145,6 +166,11 @@ pub spec fn Fish.gave_warning(self, loss: Loss) -> Bool {
   }
 }
 
+pub spec fn Fish.is_accounted_for(self, school: [Fish], losses: [Loss]) -> Bool {
+  (any fish in school { fish.name == @name and fish.species == @species })
+    or any loss in losses { loss.name == @name and loss.species == @species }
+}
+
 // Takes out the fish that die in the night, and returns them.
 pub fn sleep_all(edit school: List<Fish>, water: Water, had_fright: Bool) -> List<Loss> {
   claim school.size + result.size == (old school).size
@@ -152,6 +178,10 @@ pub fn sleep_all(edit school: List<Fish>, water: Water, had_fright: Bool) -> Lis
   claim every loss in result {
     any fish in old school { fish.gave_warning(loss) }
   }
+
+  // Each fish is still there or is reported, and those that are left show what the night was like.
+  claim every fish in old school { fish.is_accounted_for(school, result) }
+  claim every fish in school { fish.shows(water) and fish.is_hiding == had_fright }
 
   var losses = List<Loss>()
   sleepers = replace(edit school, [])

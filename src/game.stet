@@ -127,6 +127,7 @@ pub fn Game.act(edit self, action: Action) -> Outcome {
   // Whatever part of the water an action changes, that part of everything dissolved goes.
   claim if action is :change_water(percent) { @tank.is_diluted_from(old @tank, percent) }
   claim if action is :scrub { @tank.dissolved() == 0 }
+  claim @percent_changed_today == old @percent_changed_today + percent_removed(action, :ammonia)
 
   // A scrub always rescues fish that haven't eaten that day, however bad things have got.
   claim if action is :scrub and (old @tank).amount(:meals) == 0 { cycle.is_fresh(@tank) }
@@ -315,6 +316,16 @@ fn Game.end_day(edit self) -> List<Loss> {
     any fish in old @school { fish.gave_warning(loss) }
   }
 
+  claim every fish in old @school { fish.is_accounted_for(@school, result) }
+
+  // The rest show distress just if this morning's water is bad for them, and hide just if more than
+  // half of the water was changed.
+  claim every fish in @school {
+    fish.shows(@tank.water()) and fish.is_hiding == (old @percent_changed_today > 50)
+  }
+
+  claim @percent_changed_today == 0
+
   // A night that ends with clean water poisons nobody.
   claim if is_clean(@tank.water()) { result.all(loss => loss.death is :starved) }
 
@@ -376,6 +387,9 @@ pub fn Game.pass_days(edit self, days: Count) -> List<Loss> {
     any fish in old @school { fish.gave_warning(loss) }
   }
 
+  // The fish show distress just if this morning's water is bad for them.
+  claim every fish in @school { fish.shows(@tank.water()) }
+
   // With fresh water, clean gravel and no food, the water kills no fish.
   claim if cycle.is_fresh(old @tank) { result.all(loss => loss.death is :starved) }
   claim @tank.amount(:meals) == 0
@@ -385,6 +399,7 @@ pub fn Game.pass_days(edit self, days: Count) -> List<Loss> {
   for _ in 1..days {
     invariant @school.size + losses.size == (old @school).size
 
+    invariant every fish in @school { fish.shows(@tank.water()) }
     invariant @tank.amount(:meals) == 0
     invariant if cycle.is_fresh(old @tank) { losses.all(loss => loss.death is :starved) }
 
