@@ -20,7 +20,9 @@ pub const pinch: Micrograms = 3_000
 const plant: Micrograms = 50_000
 const starter_per_colony: Micrograms = 250
 
-pub type Count = Int where 1 <= it <= 999
+const most_at_once = 999
+
+pub type Count = Int where 1 <= it <= most_at_once
 
 pub type Action =
   | feed(pinches: Count)
@@ -165,7 +167,8 @@ pub fn Game.act(edit self, action: Action) -> Outcome {
   claim if succeeds and action is :use_strip { result == :tested(old @tank.water()) }
 
   // Nothing that's done by day kills a fish, or changes how it looked that morning.
-  claim @school.size >= (old @school).size
+  claim @school.size
+    == (old @school).size + if succeeds and action is :buy(:fish(_), count) { count } else { 0 }
   claim every at in 0..(old @school).size { @school[at].looks_like((old @school)[at]) }
 
   if @refusal(action) is some(refusal) { fail refusal }
@@ -244,6 +247,7 @@ fn Game.buy(edit self, item: Item, count: Count) -> Outcome {
   for done in 0..count {
     invariant @pinches == old @pinches + (if item is :supply(:food) { 200 * done } else { 0 })
     invariant @strips == old @strips + (if item is :supply(:strips) { 4 * done } else { 0 })
+    invariant @school.size == (old @school).size + (if item is :fish(_) { done } else { 0 })
     invariant is_stocked(old @tank, @tank, item, done)
 
     @bring_home(item)
@@ -378,6 +382,24 @@ fn Game.has_news(self) -> Bool {
   @is_over() or @is_payday() or @school.any(fish => fish.is_in_trouble())
 }
 
+// A day's ration can be more than one action gives.
+fn Game.give_ration(edit self, ration: Size) {
+  require ration <= @pinches
+  claim @pinches == old @pinches - ration and @day() == (old self).day()
+  claim @school.size == (old @school).size
+  claim every at in 0..@school.size { @school[at].looks_like((old @school)[at]) }
+
+  var left = ration
+  while Count.of(min(left, most_at_once)) is some(helping) {
+    invariant @pinches - left == old @pinches - ration and @day() == (old self).day()
+    invariant @school.size == (old @school).size
+    invariant every at in 0..@school.size { @school[at].looks_like((old @school)[at]) }
+
+    _ = @act(:feed(helping)) catch _ { panic("there's enough food for the whole ration") }
+    left -= helping
+  }
+}
+
 // Ends today, and goes on for up to `days` in all, feeding as much each day as was fed today.
 // It stops early on a morning with news. Returns the fish that died.
 pub fn Game.pass_days(edit self, days: Count) -> List<Loss> {
@@ -394,11 +416,18 @@ pub fn Game.pass_days(edit self, days: Count) -> List<Loss> {
   claim if cycle.is_fresh(old @tank) { result.all(loss => loss.death is :starved) }
   claim @tank.amount(:meals) == 0
 
-  ration = Count.of(pinches_fed(@today))
-  var losses = @end_day()
-  for _ in 1..days {
-    invariant @school.size + losses.size == (old @school).size
+  // Each skipped day gets today's ration, and days are only cut short for a reason.
+  spec fed = pinches_fed(old @today)
+  claim 1 <= @day() - (old self).day() <= days
+  claim @pinches == old @pinches - fed * (@day() - (old self).day() - 1)
+  claim @day() == (old self).day() + days or not result.is_empty() or @has_news() or fed > @pinches
 
+  ration = pinches_fed(@today)
+  var losses = @end_day()
+  for passed in 1..days {
+    invariant @day() == (old self).day() + passed
+    invariant @pinches == old @pinches - ration * (passed - 1)
+    invariant @school.size + losses.size == (old @school).size
     invariant every fish in @school { fish.shows(@tank.water()) }
     invariant @tank.amount(:meals) == 0
     invariant if cycle.is_fresh(old @tank) { losses.all(loss => loss.death is :starved) }
@@ -408,10 +437,8 @@ pub fn Game.pass_days(edit self, days: Count) -> List<Loss> {
       any fish in old @school { fish.gave_warning(loss) }
     }
 
-    if not losses.is_empty() or @has_news() { break }
-    if ration is some(pinches) {
-      _ = @act(:feed(pinches)) catch _ { break }  // The food has run out.
-    }
+    if not losses.is_empty() or @has_news() or ration > @pinches { break }
+    @give_ration(ration)
 
     // Nobody is in trouble, so nobody can die tonight.
     prove every fish in @school { not fish.is_in_trouble() }

@@ -67,6 +67,16 @@ test "skipping stops when the food runs out" {
   expect game.day() == 3 and game.pinches == 20
 }
 
+test "a day's feeding is repeated even if it's more than one command can give" {
+  var game = Game.new()
+  _ = game.act(:buy(:supply(:food), 10))
+  _ = game.act(:feed(999))
+  _ = game.act(:feed(1))
+  _ = game.pass_days(5)
+  expect game.day() == 3 and game.pinches == 200
+  expect game.diary.map(day => pinches_fed(day.outcomes)) == [1_000, 1_000]
+}
+
 test "skipping stops on the first morning of distress" {
   var game = Game.new()
   _ = game.act(:buy(:fish(:moonveil), 1))

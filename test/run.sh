@@ -14,8 +14,9 @@ expect_text "WHAT YOU COULDN'T SEE"
 # The most food that the first day's money buys, left to rot for the whole game.
 {
   printf 'buy 10 food\nfeed 999\nfeed 999\nfeed 202\n'
-  yes 'next 999' | head -n 6
+  yes 'next 999' | head -n 7
 } | "$PROGRAM" > out
+expect_text '== Day 2 of 42'  # There's too little food to repeat that.
 expect_text '2,200 of 2,200 pinches went uneaten'
 expect_text 'YOU WON 0 OF 3 STARS'
 
