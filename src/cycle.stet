@@ -75,6 +75,13 @@ fn grow_colony(edit tank: Tank, colony: Colony) {
 }
 
 fn grow_greenery(edit tank: Tank) {
+  // Greenery lives on nitrate, and what it sheds is muck.
+  claim tank.amount(:plants) + tank.amount(:algae) + tank.amount(:nitrate)
+    <= (old tank).amount(:plants) + (old tank).amount(:algae) + (old tank).amount(:nitrate)
+  claim every pool: Pool {
+    pool is :nitrate | :plants | :algae | :muck or tank.amount(pool) == (old tank).amount(pool)
+  }
+
   wanted = min(tank.part(:plants, 12), most_plant_growth)
   tank.shift(:nitrate, :plants, min(wanted, tank.amount(:nitrate)))
   tank.shift(:nitrate, :algae, min(tank.part(:nitrate, 2), most_algae_growth))

@@ -58,6 +58,38 @@ test "plants live on nitrate, and leave the poisons alone" {
   expect planted.water().ammonia == bare.water().ammonia
 }
 
+fn after_night(amounts: [(Pool, Micrograms)]) -> Tank {
+  var tank = Tank.new()
+  for (pool, amount) in amounts { tank.add(:feeding, pool, amount) }
+  pass_night(edit tank)
+  tank
+}
+
+// The next tests each take one process, with answers that were worked out by hand.
+test "a meal becomes ammonia and droppings, and muck rots into more ammonia" {
+  tank = after_night([(:meals, 10_000), (:muck, 3_000)])
+  expect tank.amount(:ammonia) == 8_000 + 600 and tank.amount(:muck) == 5_000 - 600
+}
+
+test "a colony eats at half speed when 6 mg of its food is in the water" {
+  (colony, eaten) = each((Colony.ammonia_eaters, 5_000), (Colony.nitrite_eaters, 4_500))
+  tank = after_night([(colony.cells, 1_000), (colony.food, 6_000)])
+  expect tank.amount(colony.food) == 6_000 - eaten
+  expect tank.amount(colony.cells) == 1_000 - 90 + eaten / 20 + 4
+}
+
+test "plants take nitrate first, then algae take some, and then a hundredth escapes as gas" {
+  tank = after_night([(:nitrate, 56_000), (:plants, 50_000)])
+  expect tank.amount(:plants) == 50_000 + 6_000 - 560 and tank.amount(:muck) == 560
+  expect tank.amount(:algae) == 1_000
+  expect tank.amount(:nitrate) == 49_000 - 490 and tank.record.last() == :left(:gas, 490)
+}
+
+test "the lamp limits the growth of plants and algae" {
+  tank = after_night([(:nitrate, 1_000_000), (:plants, 976_000)])
+  expect tank.amount(:plants) == 976_000 + 24_000 - 10_000 and tank.amount(:algae) == 3_000
+}
+
 test "a night only lets dust in and gas out" (amounts: [u32; 10]) {
   var tank = Tank.new()
   for pool in Pool.all { tank.add(:feeding, pool, amounts[Int(pool)]) }
