@@ -36,6 +36,43 @@ expect Species.emberfin.worst_poison(Water { ammonia: 500, nitrite: 500 }) == :n
 expect Species.glimmerpip.worst_poison(Water { ammonia: 1_499 }) is none
 expect Species.moonveil.worst_poison(Water { nitrate: 10_000 }) == :nitrate
 
+test "each species has its own appetite, and its own limit for each poison" {
+  (species, pinches, ammonia, nitrite, nitrate) = each(
+    (Species.glimmerpip, 1, 1_500, 1_200, 60_000),
+    (Species.mudwhisker, 2, 800, 640, 32_000),
+    (Species.emberfin, 2, 500, 400, 20_000),
+    (Species.moonveil, 4, 250, 200, 10_000),
+  )
+
+  expect Fish.new("Pip", species).room() == pinches
+  expect species.worst_poison(Water { ammonia }) == :ammonia
+  expect species.worst_poison(Water { nitrite }) == :nitrite
+  expect species.worst_poison(Water { nitrate }) == :nitrate
+  just_safe = Water { ammonia: ammonia - 1, nitrite: nitrite - 1, nitrate: nitrate - 1 }
+  expect species.worst_poison(just_safe) is none
+}
+
+test "a fish that was close to death takes six clean nights to get well" {
+  var fish = Fish.new("Pip", :glimmerpip)
+  _ = fish.eat_and_sleep(foul)
+  for night in 1..=6 {
+    _ = fish.eat_and_sleep(Water {})
+    expect fish.health == if night < 6 { Health.mending } else { :well }
+  }
+}
+
+test "two thirds of a full ration is enough to live on, and less isn't" {
+  // A moonveil would eat 12 pinches in three days.
+  (rations, lives) = each(([4, 4, 0], true), ([3, 3, 2], true), ([3, 2, 2], false))
+  var school = [Fish.new("Opal", :moonveil)], has_starved = false
+  for night in 0..300 {
+    _ = share_food(edit school, rations[night % 3])
+    if school[0].sleep(Water {}, false) is some(:starved) { has_starved = true }
+  }
+
+  expect has_starved == not lives
+}
+
 test "an unfed fish looks hungry, then starving, and dies on the tenth night" {
   var fish = Fish.new("Pip", :glimmerpip)
   for night in 1..=9 {
