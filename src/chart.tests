@@ -59,6 +59,75 @@ test "each action is in its day's column, above that night's water" {
   )
 }
 
+// Every quantity peaks on a day of its own, so none can stand in for another.
+test "each panel draws its own quantity, to its own scale" {
+  chart = draw([
+    Day {
+      ..quiet_day,
+      outcomes: [:bought(:supply(:starter), 1), :fed(1, 0)],
+      water: Water { ammonia: 800, nitrite: 100 },
+    },
+    Day { ..quiet_day, water: Water { ammonia: 500, nitrite: 300 }, ammonia_eaters: 8_000 },
+    Day { ..quiet_day, water: Water { ammonia: 13, nitrite: 1_600 }, ammonia_eaters: 2_000 },
+    Day {
+      ..quiet_day,
+      outcomes: [:bought(:supply(:plant), 1), :bought(:supply(:starter), 1)],
+      water: Water { nitrite: 1_000, nitrate: 2_500 },
+      nitrite_eaters: 3_000,
+    },
+    Day { ..quiet_day, water: Water { nitrate: 10_000 }, nitrite_eaters: 500 },
+  ])
+
+  expect chart == """
+                   day  1
+               YOU fed │█    │ █ 1 pinch
+           bought fish │     │
+        plant, starter │s  b │ b: both
+         changed water │     │ 3: up to 30%
+    vacuumed, SCRUBBED │     │
+                tested │     │
+                       ├─────┤
+               AMMONIA │█    │ 0.8 mg/L
+              peak 0.8 │█▄   │
+              on day 1 │██   │
+                       │██▁  │ 0
+               harmful │━━···│ 0.5 or more
+                       ├─────┤
+        ammonia eaters │ █   │ 8.0 mg
+                       │ █▄  │ 0
+                       ├─────┤
+               NITRITE │  █  │ 1.6 mg/L
+              peak 1.6 │  █▄ │
+              on day 3 │  ██ │
+                       │▂▆██ │ 0
+               harmful │··━━·│ 0.4 or more
+                       ├─────┤
+        nitrite eaters │   ▄ │ 4.0 mg
+                       │   █▂│ 0
+                       ├─────┤
+               NITRATE │     │ 20.0 mg/L
+             peak 10.0 │     │
+              on day 5 │    █│
+                       │   ▄█│ 0
+               harmful │·····│ 20.0 or more
+                       ├─────┤
+       FISH in trouble │     │
+                  died │     │
+                   day  1
+
+    """
+}
+
+test "each week's number stands over its own day's column" {
+  day = each(1, 8, 15, 22, 29, 36)
+  var days = List.filled(42, quiet_day)
+  days[day - 1].outcomes = [:tested(Water {})]
+  chart = draw(days)
+  tested = chart.lines().first_where(line => line.contains("tested")) else panic("no such row")
+  column = tested.char_list().find_last_where(letter => letter == 't') else panic("no mark")
+  expect chart.lines()[0][column..].words().first() == "{day}"
+}
+
 test "a whole game fits in 80 columns" {
   day = Day { ..quiet_day, outcomes: [:fed(0, 5_000)], water: Water { nitrate: 400_000 } }
   expect draw(List.filled(each(1, 42), day)).lines().all(line => line.char_count() <= 80)
