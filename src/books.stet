@@ -34,6 +34,10 @@ pub fn write(tank: Tank) -> Text {
   unicode.format_table(rows, [:left, :right, :right])
 }
 
+test "even one microgram gets a line" {
+  expect section("Came in", [("food", 1), ("new fish", 0)]).size == 2
+}
+
 test "the books list each way in and out, and what's left" {
   var tank = Tank.new()
   tank.add(:feeding, :ammonia, 3_000)

@@ -1,4 +1,6 @@
+import ./game { Game }
 import ./players
+import ./tank { Water }
 
 fn lessons_of(plan: [(Int, Text)]) -> Text {
   write(players.play(plan, is_attentive: false).history()).words().list().join(" ")
@@ -8,6 +10,33 @@ test "a harmful scrub is named, and so is what it led to" {
   lessons = lessons_of(players.fishless() + [(1, "scrub"), (2, "scrub"), (37, "scrub")])
   expect lessons.count("you scrubbed away") == 1 and lessons.contains("On day 37 you scrubbed away")
   expect lessons.contains("ammonia killed Barnaby and Mabel")
+}
+
+test "a scrub is mentioned once the two colonies together come to a milligram" {
+  quiet_day = Day {
+    outcomes: [],
+    water: Water {},
+    ammonia_eaters: 0,
+    nitrite_eaters: 0,
+    fish: 0,
+    fish_in_trouble: 0,
+    losses: [],
+  }
+
+  nitrite_eaters = each(299, 300)
+  notes = scrubs([
+    Day { ..quiet_day, ammonia_eaters: 700, nitrite_eaters },
+    Day { ..quiet_day, outcomes: [:scrubbed(false)] },
+  ])
+
+  expect notes.contains("On day 2 you scrubbed away 1.0 mg") == (nitrite_eaters == 300)
+}
+
+test "a death is put down to its night and its cause" {
+  var game = Game.new()
+  _ = game.act(:buy(:fish(:glimmerpip), 2))
+  for _ in 0..12 { _ = game.pass_days(1) }
+  expect deaths(game.history()) == "  - On the night of day 10, hunger killed Pip and Dot.\n"
 }
 
 test "uneaten food is counted" {

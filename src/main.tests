@@ -40,6 +40,29 @@ test "the chart comes at the end, however the game ends" with scenarios {
   })
 }
 
+test "the README's careless game warns, then kills, and then says why" with scenarios {
+  with_game(() => {
+    output = run_command("", input: "buy 5 emberfins\n{"feed\nnext\n".repeat(4)}").stdout
+    var rest = output.words().list().join(" ")
+    for passage in [
+      "Your wish list is taped to the wall: 3 glimmerpips, 2 mudwhiskers, 2 emberfins and 1 moonveil.",
+      "Do as much as you like each day",
+      "== Day 4 of 42 ==",
+      "! Ash, Cinder, Flint, Scorch and Tinder the emberfins are lying on the gravel",
+      "x Ash the emberfin died in the night.",
+      "== Day 5 of 42 ==",
+      "WHAT YOU COULDN'T SEE",
+      "died │ 5│",
+      "WHERE THE NITROGEN WENT (mg) Came in 270.032 food 120.000 new fish 150.000",
+      "dead fish 150.000",
+      "On the night of day 4, ammonia killed Ash, Cinder, Flint, Scorch and Tinder.",
+    ] {
+      expect rest.contains(passage)
+      rest = "{rest.cut_text(passage).1 else panic("it was just found")}"
+    }
+  })
+}
+
 test "a game with no moves has no chart" with scenarios {
   with_game(() => {
     expect run_command("").stdout.ends_with("nothing to chart.\n")
