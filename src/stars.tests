@@ -1,3 +1,4 @@
+import ./game { Count }
 import ./players { fishless, hasty, patient, play }
 
 fn stars_for(plan: [(Int, Text)]) -> List<Star> {
@@ -25,3 +26,33 @@ test "a scrub on the last day leaves live fish in a tank that can't keep them" {
 }
 
 test "a death costs a star" { expect not stars_for(hasty).has(:no_losses) }
+
+test "a tank counts as safe just if really playing on for a week shows no distress" {
+  var game = Game.new()
+  _ = game.act(:buy(:fish(:glimmerpip), each(1..=4)))
+  if each(false, true) { _ = game.act(:buy(:fish(:mudwhisker), 1)) }
+  if each(false, true) { _ = game.act(:buy(:supply(:starter), 1)) }
+  for _ in 0..each(0..=3) { feed_and_sleep(edit game) }
+
+  is_safe = stays_safe_unattended(game)
+  for _ in 0..7 { feed_and_sleep(edit game) }
+  expect is_safe == game.diary.last_items(7).all(day => day.fish_in_trouble == 0)
+}
+
+fn feed_and_sleep(edit game: Game) {
+  if Count.of(game.appetite()) is some(pinches) { _ = game.act(:feed(pinches)) }
+  _ = game.pass_days(1)
+}
+
+test "the verdict counts the stars that it marks as won" {
+  (plan, stars, praise) = each(
+    (List<(Int, Text)>(), 0, "Nearly everyone's"),
+    ([(36, "buy glimmerpip"), (42, "feed 99")], 1, "It's a start"),
+    ([(36, "buy glimmerpip")], 2, "Not bad at all"),
+    (patient, 3, "You don't keep fish"),
+  )
+
+  verdict = write(play(plan, is_attentive: true))
+  expect verdict.starts_with("YOU WON {stars} OF 3 STARS\n") and verdict.contains(praise)
+  expect verdict.count("★ won") == stars and verdict.count("☆ missed") == 3 - stars
+}
