@@ -30,3 +30,21 @@ test "a number that's out of range is refused" {
 
 expect parse("change 100") == :act(:change_water(100))
 expect parse("change 101") fails :bad_percent
+
+test "a command can be cut to its first letter, apart from scrub and quit" {
+  (word, rest) = each(
+    ("feed", " 2"),
+    ("change", " 2"),
+    ("buy", " plant"),
+    ("next", " 2"),
+    ("test", ""),
+    ("vacuum", ""),
+    ("look", ""),
+    ("shop", ""),
+    ("help", ""),
+  )
+
+  expect parse("{word[..1]}{rest}") == parse("{word}{rest}")
+  expect parse("s") == :shop
+  expect parse("q") fails :unknown_command
+}

@@ -38,3 +38,28 @@ test "gravel only looks clean when there's too little muck to foul fresh water" 
   _ = game.act(:feed(each(1..=40)))
   expect describe(game).contains("the gravel is clean") == (game.tank.amount(:muck) < 8_000)
 }
+
+test "each poison has its own symptoms, from the first morning of distress" {
+  (water, distress, dying) = each(
+    (Water { ammonia: 500 }, "gills red and sore", "raw red gills, close to death"),
+    (Water { nitrite: 400 }, "gills turning brown", "brown gills, close to death"),
+    (Water { nitrate: 20_000 }, "faded and listless", "grey and close to death"),
+  )
+
+  var school = [Fish.new("Ash", :emberfin)]
+  for night in 1..=6 {
+    _ = school[0].sleep(water, false)
+    said = describe_school(school, night).words().list().join(" ")
+    expect said.starts_with("! Ash") and said.contains(if night < 6 { distress } else { dying })
+  }
+}
+
+test "the glass shows the algae, the gravel the muck, and the sponge both colonies" {
+  var game = Game.new()
+  _ = game.act(:buy(:supply(:starter), 2))
+  _ = game.act(:buy(:supply(:plant), 1))
+  _ = game.act(:feed(10))
+  expect describe_tank(game).words().list().join(" ")
+    == "The glass is spotless, and the gravel is grubby. The filter sponge is going beige. "
+      + "The greenery sways in the current."
+}

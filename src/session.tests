@@ -67,6 +67,36 @@ test "a line that's refused, or only asks to see something, changes nothing" {
   expect session.game == before and not session.is_over()
 }
 
+test "each reply tells what really happened" {
+  var session = Session.new()
+  for (line, reply) in [
+    ("change 60", "You siphon off 60% of the water, and refill."),
+    ("buy strips", "That makes 8 strips. You have $18 left."),
+    ("buy food", "That makes 400 pinches of food. You have $16 left."),
+    ("next 2", "2 days go by. == Day 3 of 42"),
+    ("next 9", "5 days go by. Pocket money! You get $5. == Day 8 of 42 == $21,"),
+    ("buy emberfin", "You carry Ash home"),
+    ("feed 1", "You drop in 1 pinch. It's gone at once, and there's room for more."),
+    ("feed 2", "You drop in 2 pinches. The fish eat their fill, and the rest sinks"),
+  ] {
+    expect one_line(session.reply(line)).starts_with(reply)
+  }
+}
+
+test "the fish only bolt if there are some, and the change is a big one" {
+  (has_fish, percent) = (each(false, true), each(50, 51))
+  var session = Session.new()
+  if has_fish { _ = session.reply("buy glimmerpip") }
+  expect session.reply("change {percent}").contains("bolt") == (has_fish and percent == 51)
+}
+
+test "the game ends after the 42nd night, and shows no 43rd morning" {
+  var session = Session.new()
+  for _ in 0..41 { _ = session.reply("next") }
+  expect not session.is_over()
+  expect session.reply("next") == "The holidays are over.\n" and session.is_over()
+}
+
 test "Dad makes his offer in the fifth week" {
   var session = Session.new()
   for _ in 0..3 { expect not session.reply("next 99").contains("Dad") }
@@ -178,4 +208,8 @@ test "a death is only printed after a morning that printed a warning about that 
   }
 
   expect session.is_over() and deaths == session.game.losses().size
+
+  // No two fish had the same name, so no warning was about the wrong one.
+  names = session.game.school.map(fish => fish.name) + session.game.losses().map(loss => loss.name)
+  expect Set.of(names).size == names.size
 }
