@@ -125,7 +125,7 @@ test "each week's number stands over its own day's column" {
   chart = draw(days)
   tested = chart.lines().first_where(line => line.contains("tested")) else panic("no such row")
   column = tested.char_list().find_last_where(letter => letter == 't') else panic("no mark")
-  expect chart.lines()[0][column..].words().first() == "{day}"
+  expect chart.lines()[0][column..].starts_with("{day}")
 }
 
 test "a whole game fits in 80 columns" {

@@ -63,3 +63,15 @@ test "the glass shows the algae, the gravel the muck, and the sponge both coloni
     == "The glass is spotless, and the gravel is grubby. The filter sponge is going beige. "
       + "The greenery sways in the current."
 }
+
+test "the sponge darkens as the two colonies grow together" {
+  var game = Game.new()
+  for _ in 0..30 {
+    _ = game.act(:feed(5))
+    _ = game.pass_days(1)
+    bacteria = game.tank.amount(:ammonia_eaters) + game.tank.amount(:nitrite_eaters)
+    said = describe_tank(game)
+    expect said.contains("white") == (bacteria < 1_000)
+    expect said.contains("slimy") == (bacteria >= 6_000)
+  }
+}

@@ -100,7 +100,8 @@ test "the game ends after the 42nd night, and shows no 43rd morning" {
 test "Dad makes his offer in the fifth week" {
   var session = Session.new()
   for _ in 0..3 { expect not session.reply("next 99").contains("Dad") }
-  expect session.reply("next 99").contains("Dad peers into the tank.")
+  morning = one_line(session.reply("next 99"))
+  expect morning.contains("Dad peers into the tank.") and morning.contains("$10 in it for you")
   expect session.reply("scrub").contains("pays $10.")
   expect not session.reply("next 99").contains("Dad")
 }
