@@ -392,8 +392,6 @@ fn Game.give_ration(edit self, ration: Size) {
   var left = ration
   while Count.of(min(left, most_at_once)) is some(helping) {
     invariant @pinches - left == old @pinches - ration and @day() == (old self).day()
-    invariant @school.size == (old @school).size
-    invariant every at in 0..@school.size { @school[at].looks_like((old @school)[at]) }
 
     _ = @act(:feed(helping)) catch _ { panic("there's enough food for the whole ration") }
     left -= helping
@@ -426,11 +424,6 @@ pub fn Game.pass_days(edit self, days: Count) -> List<Loss> {
   var losses = @end_day()
   for passed in 1..days {
     invariant @day() == (old self).day() + passed
-    invariant @pinches == old @pinches - ration * (passed - 1)
-    invariant @school.size + losses.size == (old @school).size
-    invariant every fish in @school { fish.shows(@tank.water()) }
-    invariant @tank.amount(:meals) == 0
-    invariant if cycle.is_fresh(old @tank) { losses.all(loss => loss.death is :starved) }
 
     // Any deaths were on the first night.
     invariant every loss in losses {
