@@ -60,6 +60,29 @@ test "skipped days repeat today's feeding, and stop for pocket money" {
   expect game.day() == 8 and game.pinches == 200 - 7 * 3
 }
 
+test "skipping days comes to the same as playing them one at a time" (
+  plan: List<(Action, Nights)>,
+  days: Count,
+) {
+  var game = Game.new()
+  for (action, nights) in plan.first_items(8) {
+    for _ in 0..nights { _ = game.end_day() }
+    _ = game.act(action) catch _ { continue }
+  }
+
+  var played = copy game
+  ration = pinches_fed(game.today)
+  _ = game.pass_days(days)
+  _ = played.end_day()
+  while played.day() < game.day() {
+    expect played.day() % 7 != 1 and played.diary[played.diary.size - 1].fish_in_trouble == 0
+    for done in 0..ration by 999 { _ = played.act(:feed(min(ration - done, 999))) }
+    _ = played.end_day()
+  }
+
+  expect played == game
+}
+
 test "skipping stops when the food runs out" {
   var game = Game.new()
   _ = game.act(:feed(90))
