@@ -68,3 +68,11 @@ test "a game with no moves has no chart" with scenarios {
     expect run_command("").stdout.ends_with("nothing to chart.\n")
   })
 }
+
+test "the chart marks the water that killed a moonveil as harmful" with scenarios {
+  with_game(() => {
+    output = run_command("", input: "buy moonveil\n{"feed 3\nchange 50\nnext\n".repeat(12)}").stdout
+    expect output.contains("ammonia killed Opal")
+    expect output.contains("━")
+  })
+}
