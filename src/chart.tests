@@ -1,4 +1,4 @@
-import ./fish { Loss }
+import ./fish { Loss, Species }
 import ./tank { Water }
 
 const quiet_day = Day {
@@ -131,4 +131,17 @@ test "each week's number stands over its own day's column" {
 test "a whole game fits in 80 columns" {
   day = Day { ..quiet_day, outcomes: [:fed(0, 5_000)], water: Water { nitrate: 400_000 } }
   expect draw(List.filled(each(1, 42), day)).lines().all(line => line.char_count() <= 80)
+}
+
+test "a day is marked as harmful just if its water would distress some species" {
+  step = each(1..=160)
+  short = each(0, 1)
+  water = each(
+    Water { ammonia: step * 10 - short },
+    Water { nitrite: step * 10 - short },
+    Water { nitrate: step * 400 - short },
+  )
+
+  is_harmful = Species.all.any(species => species.worst_poison(water) is not none)
+  expect draw([Day { ..quiet_day, water }]).contains("━") == is_harmful
 }
