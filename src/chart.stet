@@ -19,17 +19,23 @@ fn bars(values: [Int], top: Int, lines: Int, level: Int) -> List<Text> {
   })
 }
 
+// Marks the days that reached a limit. The limit isn't rounded, since it may be 0.25 mg/L.
+fn limit_row(label: Str, levels: [Int], limit: Int) -> Text {
+  marks: List<Text> = levels.map(level => if level >= limit { "━" } else { "·" })
+  row(label, marks, "{F64(limit) / 1000.0} or more")
+}
+
 // The scale always reaches the poison's limit, so that a harmless trace looks like one.
 fn poison_panel(poison: Poison, levels: [Int]) -> Text {
   peak_at = levels.find_max_by(level => level) else panic("a chart has at least one day")
   peak = levels[peak_at]
   top = max(peak, poison.limit)
-  harmful: List<Text> = levels.map(level => if level >= poison.limit { "━" } else { "·" })
   row(poison.name.upper_ascii(), bars(levels, top, 4, 3), "{thousandths(top)} mg/L")
     + row("peak {thousandths(peak)}", bars(levels, top, 4, 2))
     + row("on day {peak_at + 1}", bars(levels, top, 4, 1))
     + row("", bars(levels, top, 4, 0), "0")
-    + row("harmful", harmful, "{thousandths(poison.limit)} or more")
+    + limit_row("harmful to most", levels, poison.limit)
+    + limit_row("to delicate fish", levels, poison.delicate_limit())
 }
 
 // The scale reaches a colony that could keep up with a modest tank.

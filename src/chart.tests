@@ -52,7 +52,8 @@ test "each action is in its day's column, above that night's water" {
       "tested │ t │",
       "AMMONIA │ █ │ 2.0 mg/L",
       "on day 2 │ █ │",
-      "harmful │·━━│ 0.5 or more",
+      "harmful to most │·━━│ 0.5 or more",
+      "to delicate fish │━━━│ 0.25 or more",
       "FISH in trouble │ 2 │",
       "died │  1│",
     ),
@@ -91,7 +92,8 @@ test "each panel draws its own quantity, to its own scale" {
               peak 0.8 │█▄   │
               on day 1 │██   │
                        │██▁  │ 0
-               harmful │━━···│ 0.5 or more
+       harmful to most │━━···│ 0.5 or more
+      to delicate fish │━━···│ 0.25 or more
                        ├─────┤
         ammonia eaters │ █   │ 8.0 mg
                        │ █▄  │ 0
@@ -100,7 +102,8 @@ test "each panel draws its own quantity, to its own scale" {
               peak 1.6 │  █▄ │
               on day 3 │  ██ │
                        │▂▆██ │ 0
-               harmful │··━━·│ 0.4 or more
+       harmful to most │··━━·│ 0.4 or more
+      to delicate fish │·━━━·│ 0.2 or more
                        ├─────┤
         nitrite eaters │   ▄ │ 4.0 mg
                        │   █▂│ 0
@@ -109,7 +112,8 @@ test "each panel draws its own quantity, to its own scale" {
              peak 10.0 │     │
               on day 5 │    █│
                        │   ▄█│ 0
-               harmful │·····│ 20.0 or more
+       harmful to most │·····│ 20 or more
+      to delicate fish │····━│ 10 or more
                        ├─────┤
        FISH in trouble │     │
                   died │     │

@@ -16,6 +16,12 @@ pub table Poison | limit: Level {
   nitrate        | 20_000
 }
 
+// The lowest level that distresses any species.
+pub fn Poison.delicate_limit(self) -> Level {
+  hardiness = Species.all.map(species => species.hardiness).min() else panic("there are species")
+  @limit * hardiness / 100
+}
+
 // How a fish looks in the morning. It looks the same all day, whatever is done to the water.
 pub type Health = well | mending | distressed(Poison) | dying(Poison)
 pub type Belly = fed | hungry | starving
