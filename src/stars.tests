@@ -25,6 +25,20 @@ test "a scrub on the last day leaves live fish in a tank that can't keep them" {
   expect stars_for(patient + [(42, "scrub")]) == [:wish_list, :no_losses]
 }
 
+test "a fish that nothing can save from starving couldn't go another week" {
+  var game = Game.new()
+  while game.day() < 34 { _ = game.pass_days(1) }
+  _ = game.act(:buy(:fish(:glimmerpip), 1))
+  while game.day() < 42 { _ = game.pass_days(1) }
+  _ = game.act(:change_water(60))
+  _ = game.pass_days(1)
+
+  var played = copy game
+  feed_and_sleep(edit played)
+  expect game.is_over() and game.losses().is_empty() and played.school.is_empty()
+  expect not is_won(:balanced, game)
+}
+
 test "a death costs a star" { expect not stars_for(hasty).has(:no_losses) }
 
 test "a tank counts as safe just if really playing on for a week shows no distress" {
