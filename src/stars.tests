@@ -53,6 +53,30 @@ test "a tank counts as safe just if really playing on for a week shows no distre
   expect is_safe == game.diary.last_items(7).all(day => day.fish_in_trouble == 0)
 }
 
+test "the third star agrees with playing on, however hungry or frightened the fish are" {
+  var game = Game.new()
+  for _ in 0..24 {
+    _ = game.act(:feed(3))
+    _ = game.pass_days(1)
+  }
+
+  _ = game.act(:change_water(100))
+  _ = game.pass_days(1)
+  _ = game.act(:buy(:fish(each(Species.all)), each(1, 2)))
+  unfed_nights = each(0..=9)
+  is_frightened = each(false, true)
+  for nights_left in reverse 0..9 {
+    if nights_left == 0 and is_frightened { _ = game.act(:change_water(60)) }
+    if nights_left < unfed_nights { _ = game.pass_days(1) } else { feed_and_sleep(edit game) }
+  }
+
+  is_star_won = is_won(:balanced, game)
+  _ = game.act(:buy(:supply(:food), 1))
+  for _ in 0..7 { feed_and_sleep(edit game) }
+  week = game.diary.last_items(7)
+  expect is_star_won == week.all(day => day.fish > 0 and day.fish_in_trouble == 0)
+}
+
 fn feed_and_sleep(edit game: Game) {
   if Count.of(game.appetite()) is some(pinches) { _ = game.act(:feed(pinches)) }
   _ = game.pass_days(1)
