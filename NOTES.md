@@ -36,4 +36,5 @@
   nitrate escapes as gas. Dead fish are netted out at once.
 - A finished game earns a star each for the whole wish list, for no deaths, and for a tank that could
   go another week on food alone. A fish counts once it has spent 7 nights in the tank, and no star is
-  won without such a fish.
+  won without such a fish. In that extra week the food is free, and a morning with a distressed,
+  starving or dead fish loses the star.

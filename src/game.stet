@@ -16,7 +16,7 @@ pub const gentle_percent = 50
 pub const offer_day = 29
 pub const offer_dollars = 10
 
-pub const pinch: Micrograms = 3_000
+const pinch: Micrograms = 3_000
 const plant: Micrograms = 50_000
 const starter_per_colony: Micrograms = 250
 
@@ -439,4 +439,18 @@ pub fn Game.pass_days(edit self, days: Count) -> List<Loss> {
   }
 
   losses
+}
+
+// The diary's next pages, if the fish got all that they would eat each day, and no other care.
+// The food doesn't come out of the player's tub, so it can't run out.
+pub fn Game.forecast(self, nights: Size) -> List<Day> {
+  var future = copy self
+  for _ in 0..nights {
+    ration = Size(future.appetite())
+    future.pinches += ration
+    future.give_ration(ration)
+    _ = future.end_day()
+  }
+
+  future.diary[@diary.size..]
 }

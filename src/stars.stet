@@ -1,7 +1,6 @@
 // Judges a finished game. There are three stars to win.
-import ./cycle
 import ./fish { Fish, Species }
-import ./game { Game, pinch }
+import ./game { Game }
 import ./prose { paragraph }
 import ./shop { wished_for }
 
@@ -24,17 +23,8 @@ fn has_wish_list(school: [Fish]) -> Bool {
   )
 }
 
-// Runs a copy of the tank on, with full meals and no other care.
 fn stays_safe_unattended(game: Game) -> Bool {
-  var tank = copy game.tank
-  ration = game.school.sum(fish => fish.species.appetite) * pinch
-  for _ in 0..unattended_nights {
-    tank.add(:feeding, :meals, ration)
-    cycle.pass_night(edit tank)
-    if game.school.any(fish => fish.species.worst_poison(tank.water()) is not none) { return false }
-  }
-
-  true
+  game.forecast(unattended_nights).all(day => day.fish_in_trouble == 0 and day.losses.is_empty())
 }
 
 pub fn is_won(star: Star, game: Game) -> Bool {
