@@ -90,6 +90,14 @@ test "the fish only bolt if there are some, and the change is a big one" {
   expect session.reply("change {percent}").contains("bolt") == (has_fish and percent == 51)
 }
 
+test "a fish isn't frightened by a water change that came before it did" {
+  var session = Session.new()
+  for line in ["change 100", "buy 2 glimmerpips"] { _ = session.reply(line) }
+  expect not session.reply("change 1").contains("bolt")
+  expect not session.reply("next").contains("hiding")
+  expect session.reply("feed") == "You drop in 2 pinches. Every flake is eaten.\n"
+}
+
 test "the game ends after the 42nd night, and shows no 43rd morning" {
   var session = Session.new()
   for _ in 0..41 { _ = session.reply("next") }
