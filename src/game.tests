@@ -43,6 +43,36 @@ test "changing more than half of the water in a day frightens the fish" {
   expect not game.has_frightened_fish()
 }
 
+type Chore = buy_fish | change(Percent) | scrub | sleep
+
+test "a fish hides just if over half of the water was changed while it was in the tank" (
+  chores: List<Chore>,
+) {
+  // For each fish, by name, the percentage that it has seen changed today.
+  var game = Game.new(), seen = Map<Text, Int>()
+  for chore in chores + [Chore.sleep] {
+    match chore {
+      :buy_fish => _ = game.act(:buy(:fish(:glimmerpip), 1)) catch _ { continue }
+      :change(percent) => {
+        _ = game.act(:change_water(percent))
+        for fish in game.school { seen.get_or_insert(fish.name, 0) += percent }
+      }
+      :scrub => {
+        _ = game.act(:scrub)
+        for fish in game.school { seen.get_or_insert(fish.name, 0) += 100 }
+      }
+      :sleep => {
+        _ = game.end_day()
+        for fish in game.school {
+          expect fish.is_hiding == (seen.get_or_insert(fish.name, 0) > 50)
+        }
+
+        seen.clear()
+      }
+    }
+  }
+}
+
 test "a dead fish is netted out, and its name isn't used again" {
   var game = Game.new()
   _ = game.act(:buy(:fish(:glimmerpip), 1))
