@@ -28,7 +28,8 @@
 - An unfed fish begs after 2 nights, is starving after 6, and dies on the 10th. The hungriest eat
   first, and two thirds of a full ration is enough to live on.
 - Uneaten food rots into ammonia, even in a tank with no fish. Tap water holds no nitrogen.
-- Water changes are free. After more than 50% in one day, the fish eat nothing on the next.
+- Water changes are free. A fish that's in the tank for more than 50% in one day eats nothing on the
+  next. The percentages are simply added up, and a scrub counts as 100.
 - `vacuum` takes 75% of the muck, 90% of the algae and 5% of the bacteria. `scrub` changes all of
   the water, and takes all of the muck and algae and 99% of the bacteria.
 - From day 29, Dad pays $10 for a scrub, once.

@@ -37,12 +37,16 @@ const hungry_hunger = 200
 const starving_hunger = 600
 const deadly_hunger = 1_000
 
+// Changing more of the water than this in one day frightens the fish.
+pub const gentle_percent = 50
+
 pub type Fish {
   pub readonly name: Text,
   pub readonly species: Species,
   pub readonly nights: Size = 0,  // spent in the tank
   pub readonly health: Health = :well,
   pub readonly is_hiding: Bool = false,
+  pub readonly percent_changed: Size = 0,  // of the water today, while it was in the tank
   strain: Size = 0,
   hunger: Size = 0,
   eaten: Size = 0,  // pinches today
@@ -89,6 +93,13 @@ pub spec fn Fish.looks_like(self, other: Fish) -> Bool {
   @name == other.name and @health == other.health and @belly() == other.belly()
 }
 
+pub fn Fish.is_frightened(self) -> Bool { @percent_changed > gentle_percent }
+
+// The fish live through a change of this much of the water.
+pub fn disturb(edit school: [Fish], percent: Size) {
+  for edit fish in school { fish.percent_changed += percent }
+}
+
 // How many more pinches it would eat today.
 pub fn Fish.room(self) -> Int {
   if @is_hiding { 0 } else { @species.appetite - @eaten }
@@ -130,7 +141,7 @@ pub spec fn Fish.shows(self, water: Water) -> Bool {
 
 // Returns what killed the fish, if it doesn't live through the night. A fish that's had a fright
 // hides all the next day.
-pub fn Fish.sleep(edit self, water: Water, had_fright: Bool) -> Death? {
+pub fn Fish.sleep(edit self, water: Water) -> Death? {
   // Water only kills a fish that looked as if it was dying all through the day before.
   claim if result is some(:poisoned(_)) { old @health is :dying(_) }
   claim if result is some(:starved) { (old self).belly() is :starving }
@@ -145,7 +156,8 @@ pub fn Fish.sleep(edit self, water: Water, had_fright: Bool) -> Death? {
   was_dying = @health is :dying(_)
   was_starving = @belly() is :starving
   @nights += 1
-  @is_hiding = had_fright
+  @is_hiding = @is_frightened()
+  @percent_changed = 0
   @hunger = max(@hunger + 100 - 150 * @eaten / @species.appetite, 0)
   @eaten = 0
 
@@ -177,8 +189,16 @@ pub spec fn Fish.is_accounted_for(self, school: [Fish], losses: [Loss]) -> Bool 
     or any loss in losses { loss.name == @name and loss.species == @species }
 }
 
+// The fish begins a new day, and hides just if it saw more than half of the water changed
+// yesterday.
+pub spec fn Fish.woke_from(self, yesterday: [Fish]) -> Bool {
+  @percent_changed == 0 and any fish in yesterday {
+    fish.name == @name and @is_hiding == (fish.percent_changed > 50)
+  }
+}
+
 // Takes out the fish that die in the night, and returns them.
-pub fn sleep_all(edit school: List<Fish>, water: Water, had_fright: Bool) -> List<Loss> {
+pub fn sleep_all(edit school: List<Fish>, water: Water) -> List<Loss> {
   claim school.size + result.size == (old school).size
   claim if is_clean(water) { result.all(loss => loss.death is :starved) }
   claim every loss in result {
@@ -187,13 +207,13 @@ pub fn sleep_all(edit school: List<Fish>, water: Water, had_fright: Bool) -> Lis
 
   // Each fish is still there or is reported, and those that are left show what the night was like.
   claim every fish in old school { fish.is_accounted_for(school, result) }
-  claim every fish in school { fish.shows(water) and fish.is_hiding == had_fright }
+  claim every fish in school { fish.shows(water) and fish.woke_from(old school) }
 
   var losses = List<Loss>()
   sleepers = replace(edit school, [])
   for sleeper in sleepers {
     var fish = copy sleeper
-    match fish.sleep(water, had_fright) {
+    match fish.sleep(water) {
       some(death) => losses.push(Loss { name: fish.name, species: fish.species, death })
       none => school.push(fish)
     }

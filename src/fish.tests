@@ -2,7 +2,7 @@ const foul = Water { ammonia: 1_000_000 }
 
 fn Fish.eat_and_sleep(edit self, water: Water) -> Death? {
   @eaten = @species.appetite
-  @sleep(water, false)
+  @sleep(water)
 }
 
 test "even the foulest water gives a day's warning" {
@@ -67,7 +67,7 @@ test "two thirds of a full ration is enough to live on, and less isn't" {
   var school = [Fish.new("Opal", :moonveil)], has_starved = false
   for night in 0..300 {
     _ = share_food(edit school, rations[night % 3])
-    if school[0].sleep(Water {}, false) is some(:starved) { has_starved = true }
+    if school[0].sleep(Water {}) is some(:starved) { has_starved = true }
   }
 
   expect has_starved == not lives
@@ -76,14 +76,14 @@ test "two thirds of a full ration is enough to live on, and less isn't" {
 test "an unfed fish looks hungry, then starving, and dies on the tenth night" {
   var fish = Fish.new("Pip", :glimmerpip)
   for night in 1..=9 {
-    expect fish.sleep(Water {}, false) is none
+    expect fish.sleep(Water {}) is none
     expect fish.belly()
       == if night < 2 { Belly.fed } else if night < 6 { :hungry } else { :starving }
   }
 
   var rescued = copy fish
   expect rescued.eat_and_sleep(Water {}) is none
-  expect fish.sleep(Water {}, false) == :starved
+  expect fish.sleep(Water {}) == :starved
 }
 
 test "the hungriest fish eats first, and none eats more than it wants" {
@@ -96,8 +96,9 @@ test "the hungriest fish eats first, and none eats more than it wants" {
 
 test "a frightened fish eats nothing for a day" {
   var school = [Fish.new("Pip", :glimmerpip)]
-  _ = school[0].sleep(Water {}, true)
+  disturb(edit school, 51)
+  _ = school[0].sleep(Water {})
   expect share_food(edit school, 1) == 0
-  _ = school[0].sleep(Water {}, false)
+  _ = school[0].sleep(Water {})
   expect share_food(edit school, 1) == 1
 }

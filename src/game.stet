@@ -2,15 +2,12 @@
 part effects
 
 import ./cycle
-import ./fish { Fish, Loss, Species, is_clean, share_food, sleep_all }
+import ./fish { Fish, Loss, Species, disturb, is_clean, share_food, sleep_all }
 import ./shop { Item }
 import ./tank { Micrograms, Percent, Pool, Tank, Water, WayIn, WayOut }
 
 pub const last_day = 42
 pub const weekly_dollars = 5
-
-// Changing more of the water than this in one day frightens the fish.
-pub const gentle_percent = 50
 
 // Dad pays once for a scrub, from this day on. It's a payday, so it can't be skipped.
 pub const offer_day = 29
@@ -62,7 +59,6 @@ pub type Game {
   pub readonly strips: Int = 4,
   pub readonly diary: List<Day> = [],
   pub readonly today: List<Outcome> = [],
-  percent_changed_today: Size = 0,
   has_taken_offer: Bool = false,
 }
   // Nobody spends what they don't have.
@@ -91,7 +87,7 @@ pub fn pinches_fed(outcomes: [Outcome]) -> Int {
   outcomes.sum(outcome => if outcome is :fed(eaten, wasted) { eaten + wasted } else { 0 })
 }
 
-pub fn Game.has_frightened_fish(self) -> Bool { @percent_changed_today > gentle_percent }
+pub fn Game.has_frightened_fish(self) -> Bool { @school.any(fish => fish.is_frightened()) }
 
 fn Game.refusal(self, action: Action) -> Refusal? {
   match action {
@@ -129,7 +125,16 @@ pub fn Game.act(edit self, action: Action) -> Outcome {
   // Whatever part of the water an action changes, that part of everything dissolved goes.
   claim if action is :change_water(percent) { @tank.is_diluted_from(old @tank, percent) }
   claim if action is :scrub { @tank.dissolved() == 0 }
-  claim @percent_changed_today == old @percent_changed_today + percent_removed(action, :ammonia)
+
+  // A change only counts against the fish that are in the tank for it.
+  claim every at in 0..@school.size {
+    @school[at].percent_changed
+      == if at < (old @school).size {
+        (old @school)[at].percent_changed + percent_removed(action, :ammonia)
+      } else {
+        0
+      }
+  }
 
   // A scrub always rescues fish that haven't eaten that day, however bad things have got.
   claim if action is :scrub and (old @tank).amount(:meals) == 0 { cycle.is_fresh(@tank) }
@@ -188,7 +193,7 @@ pub fn Game.act(edit self, action: Action) -> Outcome {
   }
 
   @today.push(outcome)
-  @percent_changed_today += percent_changed([outcome])
+  disturb(edit @school, percent_changed([outcome]))
   outcome
 }
 
@@ -322,13 +327,9 @@ fn Game.end_day(edit self) -> List<Loss> {
 
   claim every fish in old @school { fish.is_accounted_for(@school, result) }
 
-  // The rest show distress just if this morning's water is bad for them, and hide just if more than
-  // half of the water was changed.
-  claim every fish in @school {
-    fish.shows(@tank.water()) and fish.is_hiding == (old @percent_changed_today > 50)
-  }
-
-  claim @percent_changed_today == 0
+  // The rest show distress just if this morning's water is bad for them, and hide just if they saw
+  // more than half of the water changed.
+  claim every fish in @school { fish.shows(@tank.water()) and fish.woke_from(old @school) }
 
   // A night that ends with clean water poisons nobody.
   claim if is_clean(@tank.water()) { result.all(loss => loss.death is :starved) }
@@ -365,14 +366,12 @@ fn Game.end_day(edit self) -> List<Loss> {
   claim @pinches == old @pinches and @strips == old @strips
   claim @has_taken_offer == old @has_taken_offer
 
-  had_fright = @has_frightened_fish()
   cycle.pass_night(edit @tank)
-  losses = sleep_all(edit @school, @tank.water(), had_fright)
+  losses = sleep_all(edit @school, @tank.water())
   net_out(edit @tank, losses)
 
   @diary.push(@page(losses))
   @today.clear()
-  @percent_changed_today = 0
   if @is_payday() { @dollars += weekly_dollars }
   losses
 }

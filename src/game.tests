@@ -153,6 +153,7 @@ fn mature_game() -> Game {
 test "vacuuming spares the bacteria, and scrubbing doesn't" {
   colony = each(cycle.Colony.all).cells
   var game = mature_game()
+  _ = game.act(:buy(:fish(:glimmerpip), 1))
   grown = game.tank.amount(colony)
   muck = game.tank.amount(:muck)
   water = game.tank.water()

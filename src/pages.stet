@@ -1,7 +1,7 @@
 // The welcome, the help and the shop's catalogue.
 import unicode
-import ./fish { Species }
-import ./game { Game, gentle_percent, last_day, weekly_dollars }
+import ./fish { Species, gentle_percent }
+import ./game { Game, last_day, weekly_dollars }
 import ./prose { listed, paragraph }
 import ./shop { Supply, wished_for }
 

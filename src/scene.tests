@@ -1,3 +1,4 @@
+import ./fish { disturb }
 import ./tank { Water }
 
 test "a new tank is clean and empty" {
@@ -15,7 +16,7 @@ test "fish that look alike share a line, and a distressed one stands out" {
     Fish.new("Opal", :moonveil),
     Fish.new("Dot", :glimmerpip),
   ]
-  for edit fish in school { _ = fish.sleep(Water { nitrite: 300 }, false) }
+  for edit fish in school { _ = fish.sleep(Water { nitrite: 300 }) }
   expect describe_school(school, 5) == """
         Pip and Dot the glimmerpips are flickering about like dropped sequins.
       ! Opal the moonveil is gasping at the surface, gills turning brown.
@@ -25,9 +26,10 @@ test "fish that look alike share a line, and a distressed one stands out" {
 
 test "a dying fish is said to be dying, however hungry or frightened it is" {
   var school = [Fish.new("Pip", each(Species.all))]
-  for _ in 0..each(0, 2, 6) { _ = school[0].sleep(Water {}, false) }
+  for _ in 0..each(0, 2, 6) { _ = school[0].sleep(Water {}) }
   foul = each(Water { ammonia: 9_000 }, Water { nitrite: 9_000 }, Water { nitrate: 900_000 })
-  _ = school[0].sleep(foul, each(false, true))
+  disturb(edit school, each(0, 100))
+  _ = school[0].sleep(foul)
   said = describe_school(school, 1).words().list().join(" ")
   expect said.starts_with("! Pip the") and said.contains("close to death")
 }
@@ -48,7 +50,7 @@ test "each poison has its own symptoms, from the first morning of distress" {
 
   var school = [Fish.new("Ash", :emberfin)]
   for night in 1..=6 {
-    _ = school[0].sleep(water, false)
+    _ = school[0].sleep(water)
     said = describe_school(school, night).words().list().join(" ")
     expect said.starts_with("! Ash") and said.contains(if night < 6 { distress } else { dying })
   }

@@ -113,11 +113,7 @@ fn describe_meal(eaten: Size, wasted: Size, game: Game) -> Text {
 }
 
 fn fright(game: Game) -> Str {
-  if game.has_frightened_fish() and not game.school.is_empty() {
-    " The fish bolt for cover."
-  } else {
-    ""
-  }
+  if game.has_frightened_fish() { " The fish bolt for cover." } else { "" }
 }
 
 fn describe_purchase(item: Item, count: Count, game: Game) -> Text {
