@@ -32,6 +32,16 @@ test "a scrub is mentioned once the two colonies together come to a milligram" {
   expect notes.contains("On day 2 you scrubbed away 1.0 mg") == (nitrite_eaters == 300)
 }
 
+test "a scrub is blamed for what it took, and not for what lived there that morning" {
+  expect lessons_of([(1, "buy 3 starters"), (1, "scrub")])
+    .contains("On day 1 you scrubbed away 1.5 mg")
+
+  var plan: List<(Int, Text)> = [(1, "buy 3 starters")]
+  plan.grow_by(20, (2, "vacuum"))
+  plan.push((2, "scrub"))
+  expect not lessons_of(plan).contains("scrubbed")
+}
+
 test "a death is put down to its night and its cause" {
   var game = Game.new()
   _ = game.act(:buy(:fish(:glimmerpip), 2))
