@@ -42,6 +42,35 @@ test "a scrub is blamed for what it took, and not for what lived there that morn
   expect not lessons_of(plan).contains("scrubbed")
 }
 
+type Chore = add_starter | grow | vacuum | scrub | sleep
+
+test "the lessons give each notable scrub, with the bacteria that were there as it began" (
+  chores: List<Chore>,
+) {
+  var game = Game.new(), notes = List<Text>()
+  for chore in chores {
+    living = game.tank.amount(:ammonia_eaters) + game.tank.amount(:nitrite_eaters)
+    if chore is :scrub and living >= 1_000 {
+      notes.push("On day {game.day()} you scrubbed away {thousandths(living)} mg")
+    }
+
+    match chore {
+      :add_starter => _ = game.act(:buy(:supply(:starter), 2)) catch _ { continue }
+      :grow => {
+        _ = game.act(:feed(5)) catch _ { continue }
+        _ = game.pass_days(7)
+      }
+      :vacuum => _ = game.act(:vacuum)
+      :scrub => _ = game.act(:scrub)
+      :sleep => _ = game.pass_days(1)
+    }
+  }
+
+  lessons = write(game.history())
+  expect lessons.count("you scrubbed away") == notes.size
+  for note in notes { expect lessons.contains(note) }
+}
+
 test "a death is put down to its night and its cause" {
   var game = Game.new()
   _ = game.act(:buy(:fish(:glimmerpip), 2))
