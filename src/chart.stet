@@ -59,7 +59,7 @@ fn mark(is_set: Bool, letter: Str) -> Text {
 fn water_mark(day: Day) -> Text { digit(percent_changed(day.outcomes).ceil_div(10)) }
 
 fn cleaning_mark(day: Day) -> Text {
-  if day.outcomes.any(outcome => outcome is :scrubbed(_)) {
+  if day.outcomes.any(outcome => outcome is :scrubbed(_, _)) {
     "S"
   } else {
     mark(day.outcomes.has(:vacuumed), "v")

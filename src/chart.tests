@@ -35,7 +35,7 @@ test "each action is in its day's column, above that night's water" {
     },
     Day {
       ..quiet_day,
-      outcomes: [:scrubbed(false), :fed(1, 0), :bought(:supply(:plant), 1)],
+      outcomes: [:scrubbed(false, 0), :fed(1, 0), :bought(:supply(:plant), 1)],
       water: Water { ammonia: 500 },
       losses: [Loss { name: "Ash", species: :emberfin, death: :poisoned(:ammonia) }],
     },

@@ -75,7 +75,7 @@ spec fn is_outcome_of(outcome: Outcome, action: Action) -> Bool {
     :buy(item, count) => outcome == :bought(item, count)
     :use_strip => outcome is :tested(_)
     :vacuum => outcome is :vacuumed
-    :scrub => outcome is :scrubbed(_)
+    :scrub => outcome is :scrubbed(_, _)
   }
 }
 

@@ -38,7 +38,7 @@ pub type Outcome =
   | bought(Item, Count)
   | tested(Water)
   | vacuumed
-  | scrubbed(was_paid: Bool)
+  | scrubbed(was_paid: Bool, bacteria: Micrograms)  // The bacteria are those that it began with.
 
 // A page of the diary: what the player did, and how things stood on the next morning.
 pub data Day {
@@ -78,7 +78,7 @@ pub fn Game.appetite(self) -> Int { @school.sum(fish => fish.room()) }
 pub fn percent_changed(outcomes: [Outcome]) -> Int {
   outcomes.sum(outcome => match outcome {
     :changed_water(percent) => percent
-    :scrubbed(_) => 100
+    :scrubbed(_, _) => 100
     else => 0
   })
 }
@@ -171,6 +171,12 @@ pub fn Game.act(edit self, action: Action) -> Outcome {
   // A strip reads the water as it is at that moment.
   claim if succeeds and action is :use_strip { result == :tested(old @tank.water()) }
 
+  // A scrub reports whether Dad paid, and the bacteria that were there at that moment.
+  claim if succeeds and result is :scrubbed(was_paid, bacteria) {
+    was_paid == earns_reward
+      and bacteria == (old @tank).amount(:ammonia_eaters) + (old @tank).amount(:nitrite_eaters)
+  }
+
   // Nothing that's done by day kills a fish, or changes how it looked that morning.
   claim @school.size
     == (old @school).size + if succeeds and action is :buy(:fish(_), count) { count } else { 0 }
@@ -229,6 +235,7 @@ fn Game.scrub(edit self) -> Outcome {
           + if way is :water_change { (old @tank).dissolved() } else { 0 }
   }
 
+  bacteria = @tank.bacteria()
   @tank.change_water(100)
   @tank.remove_part(:scrubbing, :muck, 100)
   @tank.remove_part(:scrubbing, :algae, 100)
@@ -241,7 +248,7 @@ fn Game.scrub(edit self) -> Outcome {
     @dollars += offer_dollars
   }
 
-  :scrubbed(was_paid)
+  :scrubbed(was_paid, bacteria)
 }
 
 fn Game.buy(edit self, item: Item, count: Count) -> Outcome {

@@ -194,12 +194,12 @@ test "both kinds of the starter's bacteria are recorded as the starter's" {
 
 test "Dad pays for one scrub, and not before he has offered to" {
   var early = Game.new()
-  expect early.act(:scrub) == :scrubbed(false) and early.dollars == 20
+  expect early.act(:scrub) == :scrubbed(false, 0) and early.dollars == 20
 
   var game = mature_game()
   expect game.is_payday() and game.dollars == 40
-  expect game.act(:scrub) == :scrubbed(true)
-  expect game.act(:scrub) == :scrubbed(false) and game.dollars == 50
+  expect game.act(:scrub) is :scrubbed(true, _)
+  expect game.act(:scrub) is :scrubbed(false, _) and game.dollars == 50
 }
 
 test "the history ends with a page for a day that isn't finished" {

@@ -3,22 +3,21 @@ import ./fish { Loss }
 import ./game { Day, pinches_fed }
 import ./prose { bullet, listed, paragraph, thousandths }
 
-fn bacteria(day: Day) -> Int { day.ammonia_eaters + day.nitrite_eaters }
-
 // A scrub is only worth a mention if there was a colony to lose.
 const notable_bacteria = 1_000
 
 fn scrubs(days: [Day]) -> Text {
   var notes = ""
-  for at in 1..days.size {
-    before = bacteria(days[at - 1])
-    if before >= notable_bacteria and days[at].outcomes.any(outcome => outcome is :scrubbed(_)) {
-      notes.add(
-        bullet(
-          "On day {at + 1} you scrubbed away {thousandths(before)} mg of bacteria, all but a trace. "
-            + "The brown slime on the sponge was what kept the water safe."
+  for at, day in days {
+    for outcome in day.outcomes {
+      if outcome is :scrubbed(_, bacteria) and bacteria >= notable_bacteria {
+        notes.add(
+          bullet(
+            "On day {at + 1} you scrubbed away {thousandths(bacteria)} mg of bacteria, all but a "
+              + "trace. The brown slime on the sponge was what kept the water safe."
+          )
         )
-      )
+      }
     }
   }
 

@@ -23,13 +23,9 @@ test "a scrub is mentioned once the two colonies together come to a milligram" {
     losses: [],
   }
 
-  nitrite_eaters = each(299, 300)
-  notes = scrubs([
-    Day { ..quiet_day, ammonia_eaters: 700, nitrite_eaters },
-    Day { ..quiet_day, outcomes: [:scrubbed(false)] },
-  ])
-
-  expect notes.contains("On day 2 you scrubbed away 1.0 mg") == (nitrite_eaters == 300)
+  bacteria = each(999, 1_000)
+  notes = scrubs([quiet_day, Day { ..quiet_day, outcomes: [:scrubbed(false, bacteria)] }])
+  expect notes.contains("On day 2 you scrubbed away 1.0 mg") == (bacteria == 1_000)
 }
 
 test "a scrub is blamed for what it took, and not for what lived there that morning" {

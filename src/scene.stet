@@ -94,10 +94,9 @@ table greenery(plant_milligrams: Int) -> Str {
 
 fn describe_tank(game: Game) -> Text {
   tank = game.tank
-  bacteria = tank.amount(:ammonia_eaters) + tank.amount(:nitrite_eaters)
   paragraph(
     "{glass(tank.amount(:algae) / 1000)}, and {gravel(tank.amount(:muck) / 1000)}. "
-      + "The filter sponge is {sponge(bacteria)}.{greenery(tank.amount(:plants) / 1000)}"
+      + "The filter sponge is {sponge(tank.bacteria())}.{greenery(tank.amount(:plants) / 1000)}"
   )
 }
 

@@ -42,7 +42,7 @@ fn Session.act(edit self, action: Action) -> Text {
       paragraph("{describe_purchase(item, count, @game)} You have ${@game.dollars} left.")
     :tested(water) => read_strip(water)
     :vacuumed => "You vacuum the gravel and wipe the glass. The filter can wait.\n"
-    :scrubbed(was_paid) => describe_scrub(was_paid)
+    :scrubbed(was_paid, _) => describe_scrub(was_paid)
   }
 }
 

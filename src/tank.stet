@@ -64,6 +64,8 @@ pub fn Tank.new() -> Tank { Tank { pools: [0; 10], record: [] } }
 
 pub fn Tank.amount(self, pool: Pool) -> Micrograms { @pools[Int(pool)] }
 
+pub fn Tank.bacteria(self) -> Micrograms { @amount(:ammonia_eaters) + @amount(:nitrite_eaters) }
+
 pub spec fn Tank.dissolved(self) -> Int {
   @amount(:ammonia) + @amount(:nitrite) + @amount(:nitrate)
 }
