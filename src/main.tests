@@ -76,3 +76,15 @@ test "the chart marks the water that killed a moonveil as harmful" with scenario
     expect output.contains("━")
   })
 }
+
+test "quitting after a water change doesn't pass off clean water as the next morning's"
+    with scenarios {
+  with_game(() => {
+    played = "feed 100\nnext 2\nchange 100\n"
+    expect run_command("", input: "{played}next\n").stdout.contains("harmful to most │━━━│")
+
+    output = run_command("", input: "{played}quit\n").stdout
+    expect output.contains("harmful to most │━━·│")
+    expect output.words().list().join(" ").contains("You stopped during day 3,")
+  })
+}
