@@ -6,6 +6,18 @@ import ./lessons
 import ./prose { paragraph }
 import ./stars
 
+fn caption(game: Game) -> Text {
+  unfinished = if game.today.is_empty() {
+    ""
+  } else {
+    " You stopped during day {game.day()}, so the last one shows how things stood just then."
+  }
+
+  paragraph(
+    "Each column is a day: what you did, and how things stood by the next morning.{unfinished}"
+  )
+}
+
 pub fn write(game: Game) -> Text {
   days = game.history()
   if days.is_empty() {
@@ -13,7 +25,7 @@ pub fn write(game: Game) -> Text {
   }
 
   "WHAT YOU COULDN'T SEE\n"
-    + paragraph("Each column is a day: what you did, and how things stood by the next morning.")
+    + caption(game)
     + "\n{chart.draw(days)}"
     + "\nWHERE THE NITROGEN WENT (mg)\n{books.write(game.tank)}"
     + "\nWHAT WAS GOING ON\n{lessons.write(days)}"
