@@ -385,6 +385,12 @@ fn Game.end_day(edit self) -> List<Loss> {
 
 // Whether the morning brings something that the player has to see.
 fn Game.has_news(self) -> Bool {
+  // The claims on pass_days call this too, so its reasons are written out here.
+  claim result
+    == (@day() is 8 | 15 | 22 | 29 | 36 or @day() > 42 or any fish in @school {
+      fish.health is :distressed(_) | :dying(_) or fish.belly() is :starving
+    })
+
   @is_over() or @is_payday() or @school.any(fish => fish.is_in_trouble())
 }
 

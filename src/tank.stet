@@ -80,6 +80,11 @@ pub spec fn Tank.total_out(self, way: WayOut) -> Int {
 }
 
 pub fn Tank.water(self) -> Water {
+  // Each level is its own substance, spread through 40 litres, to within a microgram a litre.
+  claim 0 <= @amount(:ammonia) - 40 * result.ammonia < 40
+  claim 0 <= @amount(:nitrite) - 40 * result.nitrite < 40
+  claim 0 <= @amount(:nitrate) - 40 * result.nitrate < 40
+
   Water {
     ammonia: @amount(:ammonia) / litres,
     nitrite: @amount(:nitrite) / litres,
