@@ -5,6 +5,15 @@
   stock or spends a test strip". Here a turn is a day, and a day holds any number of actions, so that
   testing the water never costs the fish their dinner.
 - The spec gives no ending. Here the game lasts six weeks, and the chart comes then or on quitting.
+- Should never feeding the fish win stars? Buying the whole wish list on day 36 and giving it no food
+  wins two, with every fish starving and no bacteria grown, which sits badly with rule 7. A starving
+  fish could stop counting.
+- Should `feed` warn when a fish is close to death? A meal can't be taken back, so feeding first can
+  defeat even a scrub (rule 4), and the game never says that a fast helps.
+- Should a fish's hiding always be shown? Distress and starving take its place on the screen, and
+  `next N` passes over it while that day's ration rots. A big water change can so doom a starving fish.
+- Should trouble on the game's last morning lose the third star? Here only the seven mornings after it
+  count, so the star can be won beside a chart whose last column has fish in trouble.
 
 ## Rules that must always hold
 1. Nitrogen never appears or vanishes. What's in my tank is what the record says came in, less what
@@ -33,8 +42,10 @@
 - `vacuum` takes 75% of the muck, 90% of the algae and 5% of the bacteria. `scrub` changes all of
   the water, and takes all of the muck and algae and 99% of the bacteria.
 - From day 29, Dad pays $10 for a scrub, once.
+- The greenery is described by its size alone, so four plants are a "jungle" even as they shrink.
 - A trace of bacteria arrives from the air each night, and the shop's starter adds more. A little
   nitrate escapes as gas. Dead fish are netted out at once.
+- The chart marks the days whose water would distress an emberfin ("most") and a moonveil ("delicate").
 - A finished game earns a star each for the whole wish list, for no deaths, and for a tank that could
   go another week on food alone. A fish counts once it has spent 7 nights in the tank, and no star is
   won without such a fish. In that extra week the food is free, and a morning with a distressed,
