@@ -1,10 +1,6 @@
 # Notes
 
 ## Open questions
-- Is a day one action or several? The spec says that each day the player "feeds, changes water, buys
-  stock or spends a test strip". Here a turn is a day, and a day holds any number of actions, so that
-  testing the water never costs the fish their dinner.
-- The spec gives no ending. Here the game lasts six weeks, and the chart comes then or on quitting.
 - Should never feeding the fish win stars? Buying the whole wish list on day 36 and giving it no food
   wins two, with every fish starving and no bacteria grown, which sits badly with rule 7. A starving
   fish could stop counting.
@@ -27,6 +23,8 @@
 7. Patience wins. Rushing kills fish, and so can a thorough cleaning.
 
 ## Other rules
+- A turn is a day, and a day holds any number of actions. The game lasts 42 days, and the chart comes
+  then or on quitting.
 - Nothing is random, and nothing is saved. The end of input counts as `quit`.
 - Blank lines are ignored, and capitals don't matter. Commands can be cut to their first letter,
   apart from `scrub` and `quit`. A count is from 1 to 999, and a water change from 1% to 100%.
