@@ -88,3 +88,20 @@ test "quitting after a water change doesn't pass off clean water as the next mor
     expect output.words().list().join(" ").contains("You stopped during day 3,")
   })
 }
+
+test "the shop says how to save dying fish, and that saves them" with scenarios {
+  with_game(() => {
+    input = "buy 5 emberfins\n{"feed\nnext\n".repeat(3)}look\nchange 100\nvacuum\nlook\nnext\n"
+    output = run_command("", input: input).stdout
+    dying = """
+        ! Ash, Cinder, Flint, Scorch and Tinder the emberfins are lying on the
+            gravel with raw red gills, close to death.
+      You ring the shop. "No food today, since it turns into ammonia. Change all of
+      the water, and vacuum until the gravel is clean."
+
+
+      """
+    expect output.count(dying) == 3 and output.count("You ring") == 3
+    expect output.contains("== Day 5 of 42") and not output.contains("in the night")
+  })
+}
