@@ -188,6 +188,9 @@ table Line     | text: Str {
   skip         | "next 9"
 }
 
+// What's typed in a whole game: these lines, and then only skipping.
+fn script(lines: [Line]) -> List<Text> { lines.map(line => line.text) + List.filled(42, "next 9") }
+
 // Returns what the lines that start with "!" say, with their wrapping undone.
 fn warnings(reply: Str) -> List<Text> {
   reply.replace("\n      ", " ")
@@ -200,7 +203,7 @@ test "a death is only printed after a morning that printed a warning about that 
   lines: List<Line>,
 ) {
   var session = Session.new(), shown = List<Text>(), deaths = 0
-  for line in lines.map(line => line.text) + List.filled(42, "next 9") {
+  for line in script(lines) {
     if session.is_over() { break }
     reply = session.reply(line)
     for notice in reply.lines().filter(row => row.starts_with("  x ")) {
@@ -221,4 +224,63 @@ test "a death is only printed after a morning that printed a warning about that 
   // No two fish had the same name, so no warning was about the wrong one.
   names = session.game.school.map(fish => fish.name) + session.game.losses().map(loss => loss.name)
   expect Set.of(names).size == names.size
+}
+
+// Drawn lines seldom get fish into deep trouble, so they follow each of these.
+const openings: List<List<Line>> = [
+  [],
+  // Three species, which take different times to be poisoned.
+  [:glimmerpips, :emberfin, :moonveil, :overfeed, :next, :next],
+  // A new fish that will soon be close to death, beside starving ones that won't.
+  [:glimmerpips, :skip, :big_change, :next, :moonveil, :overfeed, :overfeed, :overfeed, :next],
+]
+
+test "the shop's advice follows the fish, once, just when one is shown close to death" (
+  lines: List<Line>,
+) {
+  var session = Session.new()
+  for line in script(openings[each(0..openings.size)] + lines) {
+    reply = session.reply(line)
+    if session.is_over() { break }
+    for screen in [reply, session.reply("look")] {
+      said = one_line(screen)
+      expect said.count("You ring") == if said.contains("close to death") { 1 } else { 0 }
+      (_, some(advice)) = screen.cut_text("\nYou ring the shop. ") else continue
+      expect one_line(advice)
+        == "\"No food today, since it turns into ammonia. Change all of the water, and vacuum "
+          + "until the gravel is clean.\""
+          + if said.contains(", and starving") {
+            " But a starving fish may not survive the fast."
+          } else {
+            ""
+          }
+    }
+  }
+}
+
+// The player goes by the screen alone. Returns what the next morning says.
+fn do_as_the_shop_says(take session: Session, bedtime: Str) -> Text {
+  _ = session.reply("change 100")
+  while not one_line(session.reply("look")).contains(", and the gravel is clean. The filter") {
+    _ = session.reply("vacuum")
+  }
+
+  session.reply(bedtime)
+}
+
+test "on a morning with a fish close to death, the shop's advice stops the water killing any" (
+  lines: List<Line>,
+) {
+  var session = Session.new()
+  for line in script(openings[each(0..openings.size)] + lines) {
+    reply = one_line(session.reply(line))
+    if session.is_over() { break }
+    if not reply.contains("close to death") { continue }
+    expect reply.contains("You ring the shop.")
+    for bedtime in ["next", "next 9"] {
+      morning = one_line(do_as_the_shop_says(session, bedtime))
+      expect not morning.contains("died in the night")
+      expect reply.contains("may not survive") or not morning.contains("starved in the night")
+    }
+  }
 }
