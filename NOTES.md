@@ -4,8 +4,6 @@
 - Should never feeding the fish win stars? Buying the whole wish list on day 36 and giving it no food
   wins two, with every fish starving and no bacteria grown, which sits badly with rule 7. A starving
   fish could stop counting.
-- Should `feed` warn when a fish is close to death? A meal can't be taken back, so feeding first can
-  defeat even a scrub (rule 4), and the game never says that a fast helps.
 - Should a fish's hiding always be shown? Distress and starving take its place on the screen, and
   `next N` passes over it while that day's ration rots. A big water change can so doom a starving fish.
 - Should trouble on the game's last morning lose the third star? Here only the seven mornings after it
@@ -17,7 +15,8 @@
 2. When I change part of the water, that same part of the ammonia, the nitrite and the nitrate goes,
    and nothing else does.
 3. Bad water never kills a fish unless I was shown its distress and had a turn to act.
-4. That turn is enough. With fresh water, clean gravel and no food, the water kills no fish that night.
+4. That turn is enough. If I do as the shop says (all new water, and clean gravel), and have given no
+   food that day, the water kills no fish that night.
 5. I never spend money, food or strips that I don't have, and a refused command costs me nothing.
 6. The bacteria grow slowly, and only on what they eat.
 7. Patience wins. Rushing kills fish, and so can a thorough cleaning.
@@ -31,6 +30,9 @@
 - The game starts with 4 strips and 200 pinches of food. $5 arrives on days 8, 15, 22, 29 and 36.
 - `next N` stops early for pocket money, a death, a fish in distress or starving, or too little food.
 - Fish are judged on the water at the end of each night, and show the effect all the next day.
+- Whenever a fish is shown close to death, the shop's advice follows the fish: no food, change all of
+  the water, and vacuum until the gravel is clean. If any fish is starving, it adds that such a fish
+  may not survive the fast. Feeding is still allowed.
 - A fish is poisoned faster the worse the water is, and mends in clean water.
 - An unfed fish begs after 2 nights, is starving after 6, and dies on the 10th. The hungriest eat
   first, and two thirds of a full ration is enough to live on.

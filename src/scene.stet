@@ -65,6 +65,17 @@ fn describe_school(school: [Fish], day: Int) -> Text {
   lines
 }
 
+// What to do about a fish that's close to death, if there is one.
+fn advice(school: [Fish]) -> Text {
+  if not school.any(fish => fish.health is :dying(_)) { return "" }
+  is_any_starving = school.any(fish => fish.belly() is :starving)
+  paragraph(
+    "You ring the shop. \"No food today, since it turns into ammonia. Change all of the water, "
+      + "and vacuum until the gravel is clean.\""
+      + if is_any_starving { " But a starving fish may not survive the fast." } else { "" }
+  )
+}
+
 table glass(algae_milligrams: Int) -> Str {
   0..=1  => "The glass is spotless"
   2..=14 => "There's a green haze on the glass"
@@ -76,6 +87,12 @@ table gravel(muck_milligrams: Int) -> Str {
   8..=29  => "a little muck has settled in the gravel"
   30..=99 => "the gravel is grubby"
   else    => "the gravel is thick with rotting muck"
+}
+
+// The shop says to vacuum until the gravel is clean, and a rescue is proved for under 60 mg of
+// muck.
+claim every milligrams: Size {
+  gravel(milligrams) != "the gravel is clean" or milligrams < 60
 }
 
 // The only sight of the bacteria, which look just like dirt.
@@ -106,7 +123,7 @@ pub fn describe(game: Game) -> Text {
   school = if game.school.is_empty() {
     "    There are no fish.\n"
   } else {
-    describe_school(game.school, game.day())
+    describe_school(game.school, game.day()) + advice(game.school)
   }
 
   "== Day {game.day()} of {last_day} == {purse}\n{describe_tank(game)}{school}"
