@@ -105,3 +105,27 @@ test "the shop says how to save dying fish, and that saves them" with scenarios 
     expect output.contains("== Day 5 of 42") and not output.contains("in the night")
   })
 }
+
+test "a starving or dying fish that's hiding is said not to eat" with scenarios {
+  with_game(() => {
+    input = "buy moonveil\nnext 6\nchange 60\nnext\nfeed 100\nnext\nchange 60\nnext\n"
+    output = run_command("", input: input).stdout
+    starving = """
+        ! Opal the moonveil is too weak to do more than drift, and starving, and
+            won't eat after yesterday's upheaval.
+
+      You drop in 100 pinches. It all sinks into the gravel.
+      """
+    dying = """
+        ! Opal the moonveil is lying on the gravel with raw red gills, close to
+            death, and starving, and won't eat after yesterday's upheaval.
+      You ring the shop. "No food today, since it turns into ammonia. Change all of
+      the water, and vacuum until the gravel is clean." But a starving fish may not
+      survive the fast.
+
+      WHAT YOU COULDN'T SEE
+      """
+    expect output.contains(starving) and output.contains(dying)
+    expect output.count("upheaval") == 2 and output.count("You ring") == 1
+  })
+}
