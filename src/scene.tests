@@ -77,3 +77,32 @@ test "the sponge darkens as the two colonies grow together" {
     expect said.contains("slimy") == (bacteria >= 6_000)
   }
 }
+
+// A fish that has gone `nights` without food, and saw `percent_changed` of the water changed
+// yesterday. `doses` gives the ammonia on its last two nights, as percentages of its limit.
+fn fish_after(species: Species, nights: Size, doses: [Int], percent_changed: Size) -> Fish {
+  var school = [Fish.new("Pip", species)]
+  for nights_left in reverse 0..nights {
+    if nights_left == 0 { disturb(edit school, percent_changed) }
+    dose = if nights_left < 2 { doses[1 - nights_left] } else { 0 }
+    _ = school[0].sleep(Water { ammonia: dose * species.hardiness / 20 })
+  }
+
+  school[0]
+}
+
+test "a fish is said not to eat just if it won't, whatever else is wrong with it" {
+  doses = each([0, 0], [400, 0], [0, 100], [0, 600])
+  fish = fish_after(each(Species.all), each(1..=9), doses, each(50, 51))
+  said = describe_school([fish], 1).words().list().join(" ")
+  expect said.count("won't eat") == if fish.room() == 0 { 1 } else { 0 }
+
+  // Hiding alone isn't trouble, and it comes last on a line about trouble.
+  is_ill = doses[1] > 0
+  is_starving = fish.nights >= 6
+  expect said.starts_with("! ") == (is_ill or is_starving)
+  if fish.room() == 0 and (is_ill or is_starving) {
+    ribs = if is_starving { ", and starving" } else { "" }
+    expect said.ends_with("{ribs}, and won't eat after yesterday's upheaval.")
+  }
+}
