@@ -51,7 +51,13 @@ fn describe_school(school: [Fish], day: Int) -> Text {
   var groups = Map<(Species, Text, Bool), List<Text>>()
   for fish in school {
     ribs = if fish.belly() is :starving { ", and starving" } else { "" }
-    look = "{behaviour(fish, day)}{ribs}"
+    fast = if fish.is_hiding and fish.is_in_trouble() {
+      ", and won't eat after yesterday's upheaval"
+    } else {
+      ""
+    }
+
+    look = "{behaviour(fish, day)}{ribs}{fast}"
     groups.get_or_insert((fish.species, look, fish.is_in_trouble()), []).push(fish.name)
   }
 
