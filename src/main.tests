@@ -129,3 +129,19 @@ test "a starving or dying fish that's hiding is said not to eat" with scenarios 
     expect output.count("upheaval") == 2 and output.count("You ring") == 1
   })
 }
+
+test "skipping stops on a morning when the fish are hiding" with scenarios {
+  with_game(() => {
+    output = run_command("", input: "buy 2 glimmerpips\nfeed\nchange 60\nnext 5\nnext\n").stdout
+    mornings = """
+      1 day goes by.
+      == Day 2 of 42 == $16, 4 strips, 198 pinches of food
+      The glass is spotless, and the gravel is clean. The filter sponge is white.
+          Pip and Dot the glimmerpips are hiding after yesterday's upheaval, and
+            won't eat today.
+
+      == Day 3 of 42 == $16, 4 strips, 198 pinches of food
+      """
+    expect output.contains(mornings) and output.contains("FISH in trouble │  │")
+  })
+}
