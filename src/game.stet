@@ -426,6 +426,10 @@ pub fn Game.pass_days(edit self, days: Count) -> List<Loss> {
   claim if cycle.is_fresh(old @tank) { result.all(loss => loss.death is :starved) }
   claim @tank.amount(:meals) == 0
 
+  // After a fright, the player sees the very next morning. No day is skipped while a fish hides.
+  claim if (old @school).any(fish => fish.percent_changed > 50) { @day() == (old self).day() + 1 }
+  claim before Game.give_ration(skipped, _) { every fish in skipped.school { not fish.is_hiding } }
+
   // Each skipped day gets today's ration, and days are only cut short for a reason.
   spec fed = pinches_fed(old @today)
   claim 1 <= @day() - (old self).day() <= days

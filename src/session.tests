@@ -284,3 +284,18 @@ test "on a morning with a fish close to death, the shop's advice stops the water
     }
   }
 }
+
+test "each morning when a fish hides is shown, however many days were asked for" (
+  lines: List<Line>,
+) {
+  var session = Session.new()
+  for line in script(openings[each(0..openings.size)] + [Line.glimmerpips, :scrub, :skip] + lines) {
+    was_frightened = session.game.has_frightened_fish()
+    today = session.game.day()
+    reply = one_line(session.reply(line))
+    if session.is_over() { break }
+    if not line.starts_with("next") { continue }
+    if was_frightened { expect reply.contains("== Day {today + 1} of 42") }
+    expect reply.contains("won't eat") == session.game.school.any(fish => fish.is_hiding)
+  }
+}
