@@ -4,8 +4,6 @@
 - Should never feeding the fish win stars? Buying the whole wish list on day 36 and giving it no food
   wins two, with every fish starving and no bacteria grown, which sits badly with rule 7. A starving
   fish could stop counting.
-- Should a fish's hiding always be shown? Distress and starving take its place on the screen, and
-  `next N` passes over it while that day's ration rots. A big water change can so doom a starving fish.
 - Should trouble on the game's last morning lose the third star? Here only the seven mornings after it
   count, so the star can be won beside a chart whose last column has fish in trouble.
 
@@ -20,6 +18,7 @@
 5. I never spend money, food or strips that I don't have, and a refused command costs me nothing.
 6. The bacteria grow slowly, and only on what they eat.
 7. Patience wins. Rushing kills fish, and so can a thorough cleaning.
+8. Whenever a fish hides, I'm shown it that morning, however many days I asked to skip.
 
 ## Other rules
 - A turn is a day, and a day holds any number of actions. The game lasts 42 days, and the chart comes
@@ -28,7 +27,8 @@
 - Blank lines are ignored, and capitals don't matter. Commands can be cut to their first letter,
   apart from `scrub` and `quit`. A count is from 1 to 999, and a water change from 1% to 100%.
 - The game starts with 4 strips and 200 pinches of food. $5 arrives on days 8, 15, 22, 29 and 36.
-- `next N` stops early for pocket money, a death, a fish in distress or starving, or too little food.
+- `next N` stops early for pocket money, a death, a fish that's in distress, starving or hiding, or
+  too little food.
 - Fish are judged on the water at the end of each night, and show the effect all the next day.
 - Whenever a fish is shown close to death, the shop's advice follows the fish: no food, change all of
   the water, and vacuum until the gravel is clean. If any fish is starving, it adds that such a fish
@@ -38,7 +38,8 @@
   first, and two thirds of a full ration is enough to live on.
 - Uneaten food rots into ammonia, even in a tank with no fish. Tap water holds no nitrogen.
 - Water changes are free. A fish that's in the tank for more than 50% in one day eats nothing on the
-  next. The percentages are simply added up, and a scrub counts as 100.
+  next. The percentages are simply added up, and a scrub counts as 100. Its line says that it won't
+  eat, after any trouble. Hiding alone isn't trouble, for the `!` mark, the chart or the stars.
 - `vacuum` takes 75% of the muck, 90% of the algae and 5% of the bacteria. `scrub` changes all of
   the water, and takes all of the muck and algae and 99% of the bacteria.
 - From day 29, Dad pays $10 for a scrub, once.

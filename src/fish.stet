@@ -209,6 +209,11 @@ pub fn sleep_all(edit school: List<Fish>, water: Water) -> List<Loss> {
   claim every fish in old school { fish.is_accounted_for(school, result) }
   claim every fish in school { fish.shows(water) and fish.woke_from(old school) }
 
+  // A fright always shows in the morning, unless a death does.
+  claim if (old school).any(fish => fish.percent_changed > 50) {
+    not result.is_empty() or school.any(fish => fish.is_hiding)
+  }
+
   var losses = List<Loss>()
   sleepers = replace(edit school, [])
   for sleeper in sleepers {

@@ -337,6 +337,9 @@ fn Game.end_day(edit self) -> List<Loss> {
   // The rest show distress just if this morning's water is bad for them, and hide just if they saw
   // more than half of the water changed.
   claim every fish in @school { fish.shows(@tank.water()) and fish.woke_from(old @school) }
+  claim if (old @school).any(fish => fish.percent_changed > 50) {
+    not result.is_empty() or @school.any(fish => fish.is_hiding)
+  }
 
   // A night that ends with clean water poisons nobody.
   claim if is_clean(@tank.water()) { result.all(loss => loss.death is :starved) }
@@ -388,10 +391,10 @@ fn Game.has_news(self) -> Bool {
   // The claims on pass_days call this too, so its reasons are written out here.
   claim result
     == (@day() is 8 | 15 | 22 | 29 | 36 or @day() > 42 or any fish in @school {
-      fish.health is :distressed(_) | :dying(_) or fish.belly() is :starving
+      fish.health is :distressed(_) | :dying(_) or fish.belly() is :starving or fish.is_hiding
     })
 
-  @is_over() or @is_payday() or @school.any(fish => fish.is_in_trouble())
+  @is_over() or @is_payday() or @school.any(fish => fish.is_in_trouble() or fish.is_hiding)
 }
 
 // A day's ration can be more than one action gives.
@@ -428,7 +431,9 @@ pub fn Game.pass_days(edit self, days: Count) -> List<Loss> {
 
   // After a fright, the player sees the very next morning. No day is skipped while a fish hides.
   claim if (old @school).any(fish => fish.percent_changed > 50) { @day() == (old self).day() + 1 }
-  claim before Game.give_ration(skipped, _) { every fish in skipped.school { not fish.is_hiding } }
+  claim before Game.give_ration(skipped, _) {
+    every fish in skipped.school { not fish.is_hiding }
+  }
 
   // Each skipped day gets today's ration, and days are only cut short for a reason.
   spec fed = pinches_fed(old @today)
