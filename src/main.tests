@@ -145,3 +145,22 @@ test "skipping stops on a morning when the fish are hiding" with scenarios {
     expect output.contains(mornings) and output.contains("FISH in trouble │  │")
   })
 }
+
+test "a wish list that's never fed wins no stars" with scenarios {
+  with_game(() => {
+    shopping = "buy 3 glimmerpips\nbuy 2 mudwhiskers\nbuy 2 emberfins\nbuy moonveil\n"
+    output = run_command("", input: "{"next 7\n".repeat(5)}{shopping}next 7\nnext\n").stdout
+    verdict = """
+      YOU WON 0 OF 3 STARS
+        ☆ missed  Every fish on your wish list has lived in the tank for a week.
+        ☆ missed  You kept fish for a week or more, and none died.
+        ☆ missed  Your fish could go another week on food alone, with no distress.
+      Starving on the last morning, and so not counted: Pip, Dot, Fizz, Barnaby,
+      Mabel, Ash, Cinder and Opal.
+      You tell the woman at the shop. "Nearly everyone's first tank goes like that,"
+      she says. "Now you know why."
+
+      """
+    expect output.ends_with(verdict)
+  })
+}
