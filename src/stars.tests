@@ -1,5 +1,6 @@
 import ./game { Count }
 import ./players { fishless, hasty, patient, play }
+import ./prose { listed }
 
 fn stars_for(plan: [(Int, Text)]) -> List<Star> {
   game = play(plan, is_attentive: true)
@@ -93,4 +94,45 @@ test "the verdict counts the stars that it marks as won" {
   verdict = write(play(plan, is_attentive: true))
   expect verdict.starts_with("YOU WON {stars} OF 3 STARS\n") and verdict.contains(praise)
   expect verdict.count("★ won") == stars and verdict.count("☆ missed") == 3 - stars
+}
+
+// Plays a game whose bacteria have grown on five weeks of food. The wish list comes home on day 35,
+// with its species mixed up, apart from one fish on `last_purchase`. They share `ration` each day.
+fn play_last_week(last_fish: Species, last_purchase: Int, ration: Size) -> Game {
+  var wishes = Species.all.reversed() + [Species.glimmerpip, :emberfin, :glimmerpip, :mudwhisker]
+  wishes.remove(wishes.find(last_fish) else panic("every species is wished for"))
+
+  var game = Game.new()
+  while not game.is_over() {
+    if game.day() == 35 {
+      _ = game.act(:change_water(100))
+      for species in wishes { _ = game.act(:buy(:fish(species), 1)) }
+    }
+
+    if game.day() == last_purchase { _ = game.act(:buy(:fish(last_fish), 1)) }
+    pinches = if game.day() < 35 { 5 } else { ration }
+    if Count.of(pinches) is some(count) { _ = game.act(:feed(count)) }
+    _ = game.pass_days(1)
+  }
+
+  game
+}
+
+// The names in the verdict's paragraph that starts with these words, or "" if there isn't one.
+fn named_as(heading: Str, game: Game) -> Text {
+  (_, some(rest)) = write(game).cut_text("\n{heading}: ") else return ""
+  rest.cut_text(".\n").0.words().list().join(" ")
+}
+
+test "only a fish that has had seven nights, and isn't starving, counts for a star" {
+  // Short rations leave all, some or none of the fish starving.
+  game = play_last_week(each(Species.all), each(35, 36, 37), each(0..=3))
+  counted = game.school.filter(fish => fish.nights >= 7 and fish.belly() is not :starving)
+  expect game.losses().is_empty()
+  expect is_won(:wish_list, game) == (counted.size == 8)
+  expect is_won(:no_losses, game) == not counted.is_empty()
+
+  starving = game.school.filter(fish => fish.belly() is :starving).map(fish => fish.name)
+  expect named_as("Starving on the last morning, and so not counted", game) == listed(starving)
+  expect write(game).contains("Starving") == not starving.is_empty()
 }
