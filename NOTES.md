@@ -1,9 +1,6 @@
 # Notes
 
 ## Open questions
-- Should never feeding the fish win stars? Buying the whole wish list on day 36 and giving it no food
-  wins two, with every fish starving and no bacteria grown, which sits badly with rule 7. A starving
-  fish could stop counting.
 - Should trouble on the game's last morning lose the third star? Here only the seven mornings after it
   count, so the star can be won beside a chart whose last column has fish in trouble.
 
@@ -48,6 +45,9 @@
   nitrate escapes as gas. Dead fish are netted out at once.
 - The chart marks the days whose water would distress an emberfin ("most") and a moonveil ("delicate").
 - A finished game earns a star each for the whole wish list, for no deaths, and for a tank that could
-  go another week on food alone. A fish counts once it has spent 7 nights in the tank, and no star is
-  won without such a fish. In that extra week the food is free, and a morning with a distressed,
+  go another week on food alone. In that extra week the food is free, and a morning with a distressed,
   starving or dead fish loses the star.
+- The last morning is the one after day 42's night. A fish counts if it has spent 7 nights in the tank
+  and isn't starving on that morning, and no star is won without such a fish.
+- After the stars, the verdict names every fish that's starving on the last morning, in the order
+  bought, even one that's too new to count.

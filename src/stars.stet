@@ -1,7 +1,7 @@
 // Judges a finished game. There are three stars to win.
 import ./fish { Fish, Species }
 import ./game { Game }
-import ./prose { paragraph }
+import ./prose { listed, paragraph }
 import ./shop { wished_for }
 
 // A fish only counts once it has lived in the tank this long, so last-minute shopping wins nothing.
@@ -14,12 +14,13 @@ pub table Star | goal: Str {
   balanced     | "Your fish could go another week on food alone, with no distress."
 }
 
-fn is_settled(fish: Fish) -> Bool { fish.nights >= settling_nights }
+fn counts(fish: Fish) -> Bool {
+  fish.nights >= settling_nights and fish.belly() is not :starving
+}
 
 fn has_wish_list(school: [Fish]) -> Bool {
   Species.all.all(
-    species => school.count(fish => fish.species == species and is_settled(fish))
-      >= wished_for(species)
+    species => school.count(fish => fish.species == species and counts(fish)) >= wished_for(species)
   )
 }
 
@@ -28,7 +29,7 @@ fn stays_safe_unattended(game: Game) -> Bool {
 }
 
 pub fn is_won(star: Star, game: Game) -> Bool {
-  game.school.any(fish => is_settled(fish)) and match star {
+  game.school.any(fish => counts(fish)) and match star {
     :wish_list => has_wish_list(game.school)
     :no_losses => game.losses().is_empty()
     :balanced => stays_safe_unattended(game)
@@ -42,6 +43,12 @@ table remark(stars: Int) -> Str {
   else => "\"You don't keep fish,\" she says. \"You keep bacteria.\" She means it as praise."
 }
 
+// Names the fish that fit, in the order bought, or says nothing if none does.
+fn roll_call(heading: Str, school: [Fish], fits: fn(Fish) -> Bool) -> Text {
+  names = school.filter(fits).map(fish => fish.name)
+  if names.is_empty() { "" } else { paragraph("{heading}: {listed(names)}.") }
+}
+
 pub fn write(game: Game) -> Text {
   var lines = "", won = 0
   for star in Star.all {
@@ -51,5 +58,10 @@ pub fn write(game: Game) -> Text {
   }
 
   "YOU WON {won} OF {Star.all.size} STARS\n{lines}"
+    + roll_call(
+      "Starving on the last morning, and so not counted",
+      game.school,
+      fish => fish.belly() is :starving,
+    )
     + paragraph("You tell the woman at the shop. {remark(won)}")
 }

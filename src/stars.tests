@@ -74,7 +74,7 @@ test "the third star agrees with playing on, however hungry or frightened the fi
   is_star_won = is_won(:balanced, game)
   _ = game.act(:buy(:supply(:food), 1))
   for _ in 0..7 { feed_and_sleep(edit game) }
-  week = game.diary.last_items(7)
+  week = game.diary.last_items(8)
   expect is_star_won == week.all(day => day.fish > 0 and day.fish_in_trouble == 0)
 }
 
