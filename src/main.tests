@@ -164,3 +164,21 @@ test "a wish list that's never fed wins no stars" with scenarios {
     expect output.ends_with(verdict)
   })
 }
+
+test "a fish in distress on the last morning loses the third star" with scenarios {
+  with_game(() => {
+    input = "{"next 7\n".repeat(3)}buy 2 plants\nbuy glimmerpip\nfeed\nnext 7\nfeed\nnext 7\n"
+      + "feed\nnext 3\nfeed 30\nnext\nfeed\nnext\nnext\nfeed\nnext\n"
+    verdict = """
+      YOU WON 1 OF 3 STARS
+        ☆ missed  Every fish on your wish list has lived in the tank for a week.
+        ★ won     You kept fish for a week or more, and none died.
+        ☆ missed  Your fish could go another week on food alone, with no distress.
+      In distress on the last morning: Pip.
+      You tell the woman at the shop. "It's a start," she says. "Next time, let the
+      filter set the pace."
+
+      """
+    expect run_command("", input: input).stdout.ends_with(verdict)
+  })
+}
