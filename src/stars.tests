@@ -51,7 +51,7 @@ test "a tank counts as safe just if really playing on for a week shows no distre
 
   is_safe = stays_safe_unattended(game)
   for _ in 0..7 { feed_and_sleep(edit game) }
-  expect is_safe == game.diary.last_items(7).all(day => day.fish_in_trouble == 0)
+  expect is_safe == game.diary.last_items(8).all(day => day.fish_in_trouble == 0)
 }
 
 test "the third star agrees with playing on, however hungry or frightened the fish are" {
@@ -135,4 +135,73 @@ test "only a fish that has had seven nights, and isn't starving, counts for a st
   starving = game.school.filter(fish => fish.belly() is :starving).map(fish => fish.name)
   expect named_as("Starving on the last morning, and so not counted", game) == listed(starving)
   expect write(game).contains("Starving") == not starving.is_empty()
+}
+
+// Plays on for a week, and says whether any of the eight mornings shows trouble or an empty place.
+fn has_trouble_from_last_morning(take game: Game) -> Bool {
+  _ = game.act(:buy(:supply(:food), 1))
+  for night in 0..=7 {
+    if night > 0 { feed_and_sleep(edit game) }
+    if not game.diary[game.diary.size - 1].losses.is_empty() { return true }
+    if game.school.any(
+      fish => fish.health is :distressed(_) | :dying(_) or fish.belly() is :starving
+    ) {
+      return true
+    }
+  }
+
+  false
+}
+
+// A glimmerpip and one other fish in a new tank, with no food until `first_meal`.
+fn play_pair(other: Species, bought: Int, first_meal: Int, last_meal: Count) -> Game {
+  var game = Game.new()
+  while game.day() < 42 {
+    if game.day() == 36 { _ = game.act(:buy(:fish(:glimmerpip), 1)) }
+    if game.day() == bought { _ = game.act(:buy(:fish(other), 1)) }
+    if game.day() < first_meal { _ = game.pass_days(1) } else { feed_and_sleep(edit game) }
+  }
+
+  _ = game.act(:feed(last_meal))
+  _ = game.pass_days(1)
+  game
+}
+
+test "any trouble on the last morning loses the third star, as it does in the week after" {
+  game = play_pair(each(Species.all), each(35..=41), each(36, 42), each(1, 3, 5, 60))
+  has_counted_fish = game.school.any(fish => fish.nights >= 7 and fish.belly() is not :starving)
+  expect is_won(:balanced, game) == (has_counted_fish and not has_trouble_from_last_morning(game))
+
+  ill = game.school.filter(fish => fish.health is :distressed(_) | :dying(_)).map(fish => fish.name)
+  expect named_as("In distress on the last morning", game) == listed(ill)
+  expect write(game).contains("In distress") == not ill.is_empty()
+}
+
+test "a death on the last night loses the third star, though the survivors would be fine" {
+  game = play([(36, "buy glimmerpip"), (39, "buy moonveil")], is_attentive: false)
+  expect game.diary[41].losses.size == 1 and game.diary[41].fish_in_trouble == 0
+  expect game.forecast(7).all(day => day.fish == 1 and day.fish_in_trouble == 0)
+  expect not is_won(:balanced, game)
+}
+
+test "the starving are named before those in distress, and a fish can be both" {
+  var game = Game.new()
+  while game.day() < 35 { _ = game.pass_days(1) }
+  for species in [Species.emberfin, :glimmerpip, :moonveil] {
+    _ = game.act(:buy(:fish(species), 1))
+  }
+
+  while game.day() < 42 { _ = game.pass_days(1) }
+  _ = game.act(:feed(150))
+  _ = game.pass_days(1)
+  expect game.school[0].health is :distressed(_) and game.school[2].health is :dying(_)
+  expect write(game).contains(
+    "no distress.\nStarving on the last morning, and so not counted: Ash, Pip and Opal.\n"
+      + "In distress on the last morning: Ash, Pip and Opal.\nYou tell the woman"
+  )
+}
+
+test "hiding on the last morning doesn't lose the third star" {
+  game = play([(36, "buy glimmerpip"), (42, "change 60")], is_attentive: false)
+  expect game.school[0].is_hiding and is_won(:balanced, game)
 }
