@@ -1,8 +1,10 @@
 # Notes
 
 ## Open questions
-- Should trouble on the game's last morning lose the third star? Here only the seven mornings after it
-  count, so the star can be won beside a chart whose last column has fish in trouble.
+- Should a scrub warn that it frightens the fish? It counts as changing all of the water, so they hide
+  the next day, but only `change` says "The fish bolt for cover."
+- Should the verdict say who is hiding on the last morning? The player never sees that morning, so
+  it's the one exception to rule 8. Here nothing is said, since the game is over.
 
 ## Rules that must always hold
 1. Nitrogen never appears or vanishes. What's in my tank is what the record says came in, less what
@@ -45,9 +47,9 @@
   nitrate escapes as gas. Dead fish are netted out at once.
 - The chart marks the days whose water would distress an emberfin ("most") and a moonveil ("delicate").
 - A finished game earns a star each for the whole wish list, for no deaths, and for a tank that could
-  go another week on food alone. In that extra week the food is free, and a morning with a distressed,
-  starving or dead fish loses the star.
+  go another week on food alone. In that extra week the food is free. A distressed, dying, starving or
+  newly dead fish loses that star, on the last morning or any of the seven after it.
 - The last morning is the one after day 42's night. A fish counts if it has spent 7 nights in the tank
   and isn't starving on that morning, and no star is won without such a fish.
-- After the stars, the verdict names every fish that's starving on the last morning, in the order
-  bought, even one that's too new to count.
+- After the stars, the verdict names every fish that's starving on the last morning, and then every one
+  that's distressed or dying. Both lists are in the order bought, and include fish too new to count.

@@ -85,9 +85,8 @@ pub fn Fish.belly(self) -> Belly {
   }
 }
 
-pub fn Fish.is_in_trouble(self) -> Bool {
-  @health is :distressed(_) | :dying(_) or @belly() is :starving
-}
+pub fn Fish.is_in_distress(self) -> Bool { @health is :distressed(_) | :dying(_) }
+pub fn Fish.is_in_trouble(self) -> Bool { @is_in_distress() or @belly() is :starving }
 
 pub spec fn Fish.looks_like(self, other: Fish) -> Bool {
   @name == other.name and @health == other.health and @belly() == other.belly()

@@ -24,8 +24,10 @@ fn has_wish_list(school: [Fish]) -> Bool {
   )
 }
 
+// The last morning is judged like those that would follow it.
 fn stays_safe_unattended(game: Game) -> Bool {
-  game.forecast(unattended_nights).all(day => day.fish_in_trouble == 0 and day.losses.is_empty())
+  mornings = game.diary.last_items(1) + game.forecast(unattended_nights)
+  mornings.all(day => day.fish_in_trouble == 0 and day.losses.is_empty())
 }
 
 pub fn is_won(star: Star, game: Game) -> Bool {
@@ -63,5 +65,6 @@ pub fn write(game: Game) -> Text {
       game.school,
       fish => fish.belly() is :starving,
     )
+    + roll_call("In distress on the last morning", game.school, fish => fish.is_in_distress())
     + paragraph("You tell the woman at the shop. {remark(won)}")
 }
