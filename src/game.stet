@@ -87,7 +87,12 @@ pub fn pinches_fed(outcomes: [Outcome]) -> Int {
   outcomes.sum(outcome => if outcome is :fed(eaten, wasted) { eaten + wasted } else { 0 })
 }
 
-pub fn Game.has_frightened_fish(self) -> Bool { @school.any(fish => fish.is_frightened()) }
+pub fn Game.has_frightened_fish(self) -> Bool {
+  // One fish that will hide tomorrow is enough for a warning.
+  claim result == any fish in @school { fish.percent_changed > 50 }
+
+  @school.any(fish => fish.is_frightened())
+}
 
 fn Game.refusal(self, action: Action) -> Refusal? {
   match action {

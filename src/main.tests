@@ -182,3 +182,20 @@ test "a fish in distress on the last morning loses the third star" with scenario
     expect run_command("", input: input).stdout.ends_with(verdict)
   })
 }
+
+test "a change warns if it frightens the old fish, though not the new one" with scenarios {
+  with_game(() => {
+    input = "buy glimmerpip\nchange 30\nbuy mudwhisker\nchange 30\nnext\n"
+    ending = """
+      You siphon off 30% of the water, and refill. The fish bolt for cover.
+
+      == Day 2 of 42 == $15, 4 strips, 200 pinches of food
+      The glass is spotless, and the gravel is clean. The filter sponge is white.
+          Pip the glimmerpip is hiding after yesterday's upheaval, and won't eat
+            today.
+          Barnaby the mudwhisker is pushing a pebble the length of the tank.
+      """
+    output = run_command("", input: input).stdout
+    expect output.contains(ending) and output.count("bolt") == 1
+  })
+}

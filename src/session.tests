@@ -90,6 +90,17 @@ test "the fish only bolt if there are some, and the change is a big one" {
   expect session.reply("change {percent}").contains("bolt") == (has_fish and percent == 51)
 }
 
+test "a change warns just if some fish would then hide, whenever each was bought" {
+  var session = Session.new()
+  for _ in 0..4 {
+    line = each("buy glimmerpip", "change 1", "change 25", "change 50", "next")
+    reply = session.reply(line)
+    if not line.starts_with("change") { continue }
+    var tomorrow = copy session
+    expect reply.contains("The fish bolt for cover.") == tomorrow.reply("next").contains("hiding")
+  }
+}
+
 test "a fish isn't frightened by a water change that came before it did" {
   var session = Session.new()
   for line in ["change 100", "buy 2 glimmerpips"] { _ = session.reply(line) }
