@@ -34,7 +34,7 @@
   may not survive the fast. Feeding is still allowed.
 - A fish is poisoned faster the worse the water is, and mends in clean water.
 - An unfed fish begs after 2 nights, is starving after 6, and dies on the 10th. The hungriest eat
-  first, and two thirds of a full ration is enough to live on.
+  first, and equally hungry fish take turns. Two thirds of a full ration is enough to live on.
 - Uneaten food rots into ammonia, even in a tank with no fish. Tap water holds no nitrogen.
 - Water changes are free. A fish that's in the tank for more than 50% in one day eats nothing on the
   next. The percentages are simply added up, and a scrub counts as 100. Its line says that it won't

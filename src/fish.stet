@@ -104,11 +104,33 @@ pub fn Fish.room(self) -> Int {
   if @is_hiding { 0 } else { @species.appetite - @eaten }
 }
 
+// No fish got a pinch while a hungrier one had room for it, or an equally hungry one that had eaten
+// less.
+spec fn is_shared_fairly(before: [Fish], after: [Fish]) -> Bool {
+  every fed in 0..after.size {
+    every other in 0..after.size {
+      if after[fed].eaten > before[fed].eaten and after[other].room() > 0 {
+        after[fed].hunger > after[other].hunger
+          or (after[fed].hunger == after[other].hunger
+            and after[fed].eaten <= after[other].eaten + 1)
+      }
+    }
+  }
+}
+
 // Shares pinches out one at a time, to the hungriest first. Returns how many were eaten.
 pub fn share_food(edit school: [Fish], pinches: Size) -> Size {
   claim result <= pinches
+  claim is_shared_fairly(old school, school)
+
+  // The fish really get what's said to be eaten, and food is only left when none has room for it.
+  claim school.sum(fish => fish.eaten) == (old school).sum(fish => fish.eaten) + result
+  claim result == pinches or school.all(fish => fish.room() <= 0)
 
   for served in 0..pinches {
+    invariant is_shared_fairly(old school, school)
+    invariant school.sum(fish => fish.eaten) == (old school).sum(fish => fish.eaten) + served
+
     at = school.find_max_by(fish => (fish.room() > 0, fish.hunger, -fish.eaten)) else return served
     if school[at].room() <= 0 { return served }
     school[at].eaten += 1

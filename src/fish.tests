@@ -94,6 +94,39 @@ test "the hungriest fish eats first, and none eats more than it wants" {
   expect share_food(edit school[..0], 5) == 0
 }
 
+type Hunger = Int where 0 <= it <= 2  // With so few, fish are often equally hungry.
+type Helping = Int where 0 <= it <= 9
+
+test "food goes round the hungriest fish in turn, however it's split into helpings" (
+  diners: List<(Species, Hunger, Bool)>,
+  helpings: List<Helping>,
+) {
+  var school =
+    diners.map(((species, hunger, is_hiding)) => Fish { name: "Pip", species, hunger, is_hiding })
+
+  // Who gets each pinch, until all are full. Each round goes in the order bought.
+  var queue = List<Int>()
+  for hunger in reverse 0..3 {
+    for round in 0..4 {
+      for at, fish in school {
+        if fish.hunger == hunger and not fish.is_hiding and round < fish.species.appetite {
+          queue.push(at)
+        }
+      }
+    }
+  }
+
+  var served = 0
+  for helping in helpings {
+    eaten = share_food(edit school, helping)
+    expect eaten == min(helping, queue.size - served)
+    served += eaten
+    for at, fish in school {
+      expect fish.eaten == queue[..served].count(diner => diner == at)
+    }
+  }
+}
+
 test "a frightened fish eats nothing for a day" {
   var school = [Fish.new("Pip", :glimmerpip)]
   disturb(edit school, 51)

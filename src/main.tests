@@ -199,3 +199,15 @@ test "a change warns if it frightens the old fish, though not the new one" with 
     expect output.contains(ending) and output.count("bolt") == 1
   })
 }
+
+test "two emberfins share a short meal, so that neither has to beg" with scenarios {
+  with_game(() => {
+    morning = """
+      == Day 3 of 42 == $12, 4 strips, 198 pinches of food
+      The glass is spotless, and the gravel is clean. The filter sponge is white.
+          Ash and Cinder the emberfins are patrolling the front glass, fins
+            spread.
+      """
+    expect run_command("", input: "buy 2 emberfins\nfeed 2\nnext\nnext\n").stdout.contains(morning)
+  })
+}
