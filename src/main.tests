@@ -211,3 +211,17 @@ test "two emberfins share a short meal, so that neither has to beg" with scenari
     expect run_command("", input: "buy 2 emberfins\nfeed 2\nnext\nnext\n").stdout.contains(morning)
   })
 }
+
+test "mudwhiskers look pale on the morning after their distress" with scenarios {
+  with_game(() => {
+    input = "buy 5 mudwhiskers\nfeed\nnext\nfeed\nnext\nchange 50\nnext\n"
+    morning = """
+      == Day 4 of 42 == $5, 4 strips, 180 pinches of food
+      The glass is spotless, and a little muck has settled in the gravel. The filter
+      sponge is white.
+          Barnaby, Mabel, Grub, Humphrey and Doris the mudwhiskers are breathing
+            more easily, but still pale.
+      """
+    expect run_command("", input: input).stdout.contains(morning)
+  })
+}

@@ -1,4 +1,4 @@
-import ./fish { disturb }
+import ./fish { disturb, share_food }
 import ./tank { Water }
 
 test "a new tank is clean and empty" {
@@ -78,11 +78,18 @@ test "the sponge darkens as the two colonies grow together" {
   }
 }
 
-// A fish that has gone `nights` without food, and saw `percent_changed` of the water changed
+// A fish that has spent `nights` in the tank, and saw `percent_changed` of the water changed
 // yesterday. `doses` gives the ammonia on its last two nights, as percentages of its limit.
-fn fish_after(species: Species, nights: Size, doses: [Int], percent_changed: Size) -> Fish {
+fn fish_after(
+  species: Species,
+  nights: Size,
+  doses: [Int],
+  percent_changed: Size,
+  is_fed: Bool = false,
+) -> Fish {
   var school = [Fish.new("Pip", species)]
   for nights_left in reverse 0..nights {
+    if is_fed { _ = share_food(edit school, 4) }
     if nights_left == 0 { disturb(edit school, percent_changed) }
     dose = if nights_left < 2 { doses[1 - nights_left] } else { 0 }
     _ = school[0].sleep(Water { ammonia: dose * species.hardiness / 20 })
@@ -105,4 +112,56 @@ test "a fish is said not to eat just if it won't, whatever else is wrong with it
     ribs = if is_starving { ", and starving" } else { "" }
     expect said.ends_with("{ribs}, and won't eat after yesterday's upheaval.")
   }
+}
+
+const pale = "breathing more easily, but still pale"
+const hiding = "hiding after yesterday's upheaval, and won't eat today"
+const weak = "too weak to do more than drift, and starving"
+const sore = "darting and scraping on the stones, gills red and sore"
+const raw = "lying on the gravel with raw red gills, close to death"
+
+test "a fish shows whatever most needs care, on any day" {
+  (nights, is_fed, doses, percent_changed, look) = each(
+    (0, false, [0, 0], 0, "nosing into every corner of a new home"),
+    (2, false, [0, 0], 0, "begging at the glass"),
+    (5, false, [0, 0], 0, "begging at the glass"),
+    (2, true, [160, 0], 0, pale),
+    (2, true, [900, 0], 0, pale),
+    (5, false, [400, 0], 0, pale),
+    (1, true, [0, 0], 51, hiding),
+    (5, false, [0, 0], 51, hiding),
+    (2, true, [400, 0], 51, hiding),
+    (6, false, [0, 0], 0, weak),
+    (6, false, [400, 0], 0, weak),
+    (1, true, [0, 100], 0, sore),
+    (5, false, [0, 100], 0, sore),
+    (6, false, [0, 100], 0, "{sore}, and starving"),
+    (1, true, [0, 100], 51, "{sore}, and won't eat after yesterday's upheaval"),
+    (1, true, [0, 600], 0, raw),
+    (6, false, [0, 600], 0, "{raw}, and starving"),
+  )
+
+  fish = fish_after(each(Species.all), nights, doses, percent_changed, is_fed)
+  for day in 1..=last_day {
+    said = describe_school([fish], day).words().list().join(" ")
+    expect said.trim_prefix("! ") == "Pip the {fish.species.name} is {look}."
+  }
+}
+
+test "a fish with nothing wrong goes through five pastimes, which no other species has" {
+  (nights, is_fed, doses) = each((1, false, [0, 0]), (9, true, [0, 0]), (2, true, [140, 0]))
+  var seen = Set<Text>()
+  for species in Species.all {
+    fish = fish_after(species, nights, doses, 50, is_fed)
+    for day in 1..=5 { seen.add(behaviour(fish, day)) }
+  }
+
+  expect seen.size == 5 * Species.all.size
+}
+
+test "a pale fish doesn't share a line with a well one of its species" {
+  well = fish_after(:emberfin, 2, [0, 0], 0, is_fed: true)
+  mending = fish_after(:emberfin, 2, [400, 0], 0, is_fed: true)
+  expect describe_school([well, mending], 1)
+    == describe_school([well], 1) + describe_school([mending], 1)
 }
