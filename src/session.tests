@@ -16,6 +16,18 @@ test "a first day" {
   expect session.reply("next").starts_with("== Day 2 of 42 == $16, 3 strips, 197 pinches of food\n")
 }
 
+test "feeding goes by any fish that has room, though others are full or hiding" {
+  var session = Session.new()
+  for line in ["buy glimmerpip", each("feed", "change 51"), each("look", "next"), "buy moonveil"] {
+    _ = session.reply(line)
+  }
+
+  // The moonveil eats four pinches, and the glimmerpip one at most.
+  expect session.reply("feed 3").ends_with("there's room for more.\n")
+  expect session.reply("feed").ends_with("Every flake is eaten.\n")
+  expect session.reply("feed").starts_with("No fish wants food now.")
+}
+
 test "feed uses up the last of the food, and then says that there's none" {
   var session = Session.new()
   for line in ["feed 199", "buy moonveil"] { _ = session.reply(line) }
@@ -93,7 +105,7 @@ test "the fish only bolt if there are some, and the change is a big one" {
 test "a change warns just if some fish would then hide, whenever each was bought" {
   var session = Session.new()
   for _ in 0..4 {
-    line = each("buy glimmerpip", "change 1", "change 25", "change 50", "next")
+    line = each("buy glimmerpip", "buy 3 mudwhiskers", "change 1", "change 25", "change 50", "next")
     reply = session.reply(line)
     if not line.starts_with("change") { continue }
     var tomorrow = copy session
