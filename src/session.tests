@@ -322,3 +322,18 @@ test "each morning when a fish hides is shown, however many days were asked for"
     expect reply.contains("won't eat") == session.game.school.any(fish => fish.is_hiding)
   }
 }
+
+// The figures were recorded from the game, so that a change to what's shown can't shift them
+// unseen.
+test "a fortnight of fright, hunger and bad water always comes to the same end" {
+  var session = Session.new()
+  typed = "buy 3 glimmerpips, feed, next 7, buy mudwhisker, feed 3, change 60, next, feed, next, "
+    + "feed 2, vacuum, next, buy plant, feed 30, next, next, next, next, next, change 100, next"
+  for line in typed.split_text(", ") { _ = session.reply(line) }
+
+  game = session.game
+  expect (game.day(), game.dollars, game.pinches) == (17, 18, 144)
+  expect game.tank.pools == [921, 3_800, 0, 1_087, 130, 30_000, 0, 39_954, 4, 49_203]
+  expect game.diary[14].losses.map(loss => loss.name) == ["Barnaby"]
+  expect game.school.size == 3 and game.school.all(fish => fish.belly() is :starving)
+}
