@@ -42,7 +42,7 @@ fn Session.act(edit self, action: Action) -> Text {
       paragraph("{describe_purchase(item, count, @game)} You have ${@game.dollars} left.")
     :tested(water) => read_strip(water)
     :vacuumed => "You vacuum the gravel and wipe the glass. The filter can wait.\n"
-    :scrubbed(was_paid, _) => describe_scrub(was_paid)
+    :scrubbed(was_paid, _) => describe_scrub(was_paid, @game)
   }
 }
 
@@ -76,7 +76,7 @@ fn offer() -> Text {
   )
 }
 
-fn describe_scrub(was_paid: Bool) -> Text {
+fn describe_scrub(was_paid: Bool, game: Game) -> Text {
   reward = if was_paid {
     " \"That's more like it,\" says Dad, and pays ${offer_dollars}."
   } else {
@@ -85,7 +85,7 @@ fn describe_scrub(was_paid: Bool) -> Text {
 
   paragraph(
     "Everything goes into buckets. You scour the glass, boil the gravel, and run the sponge "
-      + "under the hot tap until it's white. The tank has never looked better.{reward}"
+      + "under the hot tap until it's white. The tank has never looked better.{fright(game)}{reward}"
   )
 }
 

@@ -113,6 +113,18 @@ test "a change warns just if some fish would then hide, whenever each was bought
   }
 }
 
+test "a scrub warns if there's a fish to frighten, before Dad speaks" {
+  (has_fish, is_paid) = (each(false, true), each(false, true))
+  var session = Session.new()
+  while is_paid and session.game.day() < 29 { _ = session.reply("next 7") }
+  if has_fish { _ = session.reply("buy glimmerpip") }
+  expect one_line(session.reply("scrub")).ends_with(
+    "The tank has never looked better."
+      + (if has_fish { " The fish bolt for cover." } else { "" })
+      + if is_paid { " \"That's more like it,\" says Dad, and pays $10." } else { "" }
+  )
+}
+
 test "a fish isn't frightened by a water change that came before it did" {
   var session = Session.new()
   for line in ["change 100", "buy 2 glimmerpips"] { _ = session.reply(line) }
