@@ -1,6 +1,7 @@
 // The nitrogen cycle: what happens in the tank each night, out of the player's sight.
 //
 //   meals, muck -> ammonia -> nitrite -> nitrate -> plants, algae, gas
+//   muck -> sludge
 import ./fish { is_clean }
 import ./tank { Micrograms, Percent, Pool, Tank, WayIn, WayOut }
 
@@ -13,6 +14,9 @@ pub table Colony | cells: Pool     | food: Pool | waste: Pool | appetite: Int {
 
 const kept_percent: Percent = 5
 const die_off_percent: Percent = 9
+
+// Each night the sponge traps this much of the gravel's muck, as sludge that doesn't rot.
+const trapped_percent: Percent = 5
 
 // With this much food in the water, bacteria eat at half of their top speed.
 const half_speed_food = 6_000
@@ -105,6 +109,12 @@ pub spec fn grew_on_food(before: Tank, after: Tank) -> Bool {
     and 2 * after.amount(:nitrite_eaters) <= 3 * before.amount(:nitrite_eaters) + 8
 }
 
+// The sludge has gained a twentieth of the muck that was left at the night's end, and lost nothing.
+pub spec fn trapped_muck(before: Tank, after: Tank) -> Bool {
+  trapped = after.amount(:sludge) - before.amount(:sludge)
+  trapped >= 0 and trapped == (after.amount(:muck) + trapped) / 20
+}
+
 // All of the water is new, the fish haven't eaten, and the gravel holds under 60 mg of muck.
 pub spec fn is_fresh(tank: Tank) -> Bool {
   tank.dissolved() == 0 and tank.amount(:meals) == 0 and tank.amount(:muck) < 60_000
@@ -112,6 +122,7 @@ pub spec fn is_fresh(tank: Tank) -> Bool {
 
 pub fn pass_night(edit tank: Tank) {
   claim grew_on_food(old tank, tank)
+  claim trapped_muck(old tank, tank)
 
   // One night can't foul a fresh tank, however few bacteria it has, and no meal outlasts it.
   claim if is_fresh(old tank) { is_clean(tank.water()) }
@@ -131,4 +142,5 @@ pub fn pass_night(edit tank: Tank) {
   grow_colony(edit tank, :nitrite_eaters)
   grow_greenery(edit tank)
   tank.remove_part(:gas, :nitrate, 1)
+  shift_part(edit tank, :muck, :sludge, trapped_percent)
 }

@@ -68,7 +68,17 @@ fn after_night(amounts: [(Pool, Micrograms)]) -> Tank {
 // The next tests each take one process, with answers that were worked out by hand.
 test "a meal becomes ammonia and droppings, and muck rots into more ammonia" {
   tank = after_night([(:meals, 10_000), (:muck, 3_000)])
-  expect tank.amount(:ammonia) == 8_000 + 600 and tank.amount(:muck) == 5_000 - 600
+  expect tank.amount(:ammonia) == 8_000 + 600 and tank.amount(:muck) == 5_000 - 600 - 220
+}
+
+test "the sponge traps a twentieth of the muck, rounded down, after the dead bacteria have joined it" {
+  tank = after_night([(:muck, 10_000), (:nitrite_eaters, 11_100)])
+  expect tank.amount(:sludge) == 489 and tank.amount(:muck) == 8_800 + 999 - 489
+}
+
+test "sludge doesn't rot" {
+  tank = after_night([(:sludge, 500_000)])
+  expect tank.amount(:sludge) == 500_000 and tank.water() == Water {}
 }
 
 test "a colony eats at half speed when 6 mg of its food is in the water" {
@@ -80,7 +90,7 @@ test "a colony eats at half speed when 6 mg of its food is in the water" {
 
 test "plants take nitrate first, then algae take some, and then a hundredth escapes as gas" {
   tank = after_night([(:nitrate, 56_000), (:plants, 50_000)])
-  expect tank.amount(:plants) == 50_000 + 6_000 - 560 and tank.amount(:muck) == 560
+  expect tank.amount(:plants) == 50_000 + 6_000 - 560 and tank.amount(:muck) == 560 - 28
   expect tank.amount(:algae) == 1_000
   expect tank.amount(:nitrate) == 49_000 - 490 and tank.record.last() == :left(:gas, 490)
 }
@@ -90,9 +100,9 @@ test "the lamp limits the growth of plants and algae" {
   expect tank.amount(:plants) == 976_000 + 24_000 - 10_000 and tank.amount(:algae) == 3_000
 }
 
-test "a night only lets dust in and gas out" (amounts: [u32; 10]) {
+test "a night only lets dust in and gas out" (amounts: [u32; 11]) {
   var tank = Tank.new()
   for pool in Pool.all { tank.add(:feeding, pool, amounts[Int(pool)]) }
   pass_night(edit tank)
-  expect tank.record[10..].all(entry => entry is :entered(:dust, 4) | :left(:gas, _))
+  expect tank.record[11..].all(entry => entry is :entered(:dust, 4) | :left(:gas, _))
 }

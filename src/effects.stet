@@ -41,7 +41,7 @@ spec fn percent_removed(action: Action, pool: Pool) -> Int {
     (:vacuum, :muck) => 75
     (:vacuum, :algae) => 90
     (:vacuum, :ammonia_eaters | :nitrite_eaters) => 5
-    (:scrub, :ammonia | :nitrite | :nitrate | :muck | :algae) => 100
+    (:scrub, :ammonia | :nitrite | :nitrate | :muck | :sludge | :algae) => 100
     (:scrub, :ammonia_eaters | :nitrite_eaters) => 99
     else => 0
   }

@@ -243,6 +243,7 @@ fn Game.scrub(edit self) -> Outcome {
   bacteria = @tank.bacteria()
   @tank.change_water(100)
   @tank.remove_part(:scrubbing, :muck, 100)
+  @tank.remove_part(:scrubbing, :sludge, 100)
   @tank.remove_part(:scrubbing, :algae, 100)
   @tank.remove_part(:scrubbing, :ammonia_eaters, 99)
   @tank.remove_part(:scrubbing, :nitrite_eaters, 99)
@@ -355,6 +356,9 @@ fn Game.end_day(edit self) -> List<Loss> {
 
   // The bacteria grow slowly, and only on what they eat.
   claim cycle.grew_on_food(old @tank, @tank)
+
+  // The sponge clogs a little more.
+  claim cycle.trapped_muck(old @tank, @tank)
 
   // By night, only a trace of bacteria comes in, and only gas and the dead go out.
   claim every way: WayIn {

@@ -173,11 +173,12 @@ fn game_with_everywhere(amount: Micrograms) -> Game {
 }
 
 test "each kind of cleaning takes its own part of each pool" {
-  // The pools are in Pool's order: what's dissolved, bacteria, fish, meals, muck, algae and plants.
+  // The pools are in Pool's order: what's dissolved, bacteria, fish, meals, muck, sludge, algae and
+  // plants.
   (action, left) = each(
-    (Action.change_water(30), [700, 700, 700, 1000, 1000, 1000, 1000, 1000, 1000, 1000]),
-    (Action.vacuum, [1000, 1000, 1000, 950, 950, 1000, 1000, 250, 100, 1000]),
-    (Action.scrub, [0, 0, 0, 10, 10, 1000, 1000, 0, 0, 1000]),
+    (Action.change_water(30), [700, 700, 700, 1000, 1000, 1000, 1000, 1000, 1000, 1000, 1000]),
+    (Action.vacuum, [1000, 1000, 1000, 950, 950, 1000, 1000, 250, 1000, 100, 1000]),
+    (Action.scrub, [0, 0, 0, 10, 10, 1000, 1000, 0, 0, 0, 1000]),
   )
 
   var game = game_with_everywhere(1_000)

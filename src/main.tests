@@ -165,18 +165,18 @@ test "a wish list that's never fed wins no stars" with scenarios {
   })
 }
 
-test "a fish in distress on the last morning loses the third star" with scenarios {
+test "a fish that has got over its distress by the last morning wins the third star"
+    with scenarios {
   with_game(() => {
     input = "{"next 7\n".repeat(3)}buy 2 plants\nbuy glimmerpip\nfeed\nnext 7\nfeed\nnext 7\n"
       + "feed\nnext 3\nfeed 30\nnext\nfeed\nnext\nnext\nfeed\nnext\n"
     verdict = """
-      YOU WON 1 OF 3 STARS
+      YOU WON 2 OF 3 STARS
         ☆ missed  Every fish on your wish list has lived in the tank for a week.
         ★ won     You kept fish for a week or more, and none died.
-        ☆ missed  Your fish could go another week on food alone, with no distress.
-      In distress on the last morning: Pip.
-      You tell the woman at the shop. "It's a start," she says. "Next time, let the
-      filter set the pace."
+        ★ won     Your fish could go another week on food alone, with no distress.
+      You tell the woman at the shop. "Not bad at all," she says. "You're very
+      nearly a fishkeeper."
 
       """
     expect run_command("", input: input).stdout.ends_with(verdict)
@@ -217,8 +217,7 @@ test "mudwhiskers look pale on the morning after their distress" with scenarios 
     input = "buy 5 mudwhiskers\nfeed\nnext\nfeed\nnext\nchange 50\nnext\n"
     morning = """
       == Day 4 of 42 == $5, 4 strips, 180 pinches of food
-      The glass is spotless, and a little muck has settled in the gravel. The filter
-      sponge is white.
+      The glass is spotless, and the gravel is clean. The filter sponge is white.
           Barnaby, Mabel, Grub, Humphrey and Doris the mudwhiskers are breathing
             more easily, but still pale.
       """

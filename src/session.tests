@@ -345,7 +345,7 @@ test "a fortnight of fright, hunger and bad water always comes to the same end" 
 
   game = session.game
   expect (game.day(), game.dollars, game.pinches) == (17, 18, 144)
-  expect game.tank.pools == [921, 3_800, 0, 1_087, 130, 30_000, 0, 39_954, 4, 49_203]
+  expect game.tank.pools == [403, 3_183, 0, 1_045, 128, 30_000, 0, 29_514, 17_024, 4, 49_164]
   expect game.diary[14].losses.map(loss => loss.name) == ["Barnaby"]
   expect game.school.size == 3 and game.school.all(fish => fish.belly() is :starving)
 }

@@ -20,6 +20,7 @@ pub table Pool   | label: Str = name {
   fish
   meals          | "undigested food"
   muck
+  sludge
   algae
   plants
 }
@@ -52,7 +53,7 @@ spec fn gain(entry: Entry) -> Int {
   }
 }
 
-pub type Tank { pub readonly pools: [Micrograms; 10], pub readonly record: List<Entry> }
+pub type Tank { pub readonly pools: [Micrograms; 11], pub readonly record: List<Entry> }
   // The tank holds exactly what the record says came in, less what it says went out.
   claim @pools.sum() == @record.sum(entry => gain(entry))
   // The record is only ever added to.
@@ -60,7 +61,7 @@ pub type Tank { pub readonly pools: [Micrograms; 10], pub readonly record: List<
     @record.size >= (old @record).size and @record[..(old @record).size] == old @record
   }
 
-pub fn Tank.new() -> Tank { Tank { pools: [0; 10], record: [] } }
+pub fn Tank.new() -> Tank { Tank { pools: [0; 11], record: [] } }
 
 pub fn Tank.amount(self, pool: Pool) -> Micrograms { @pools[Int(pool)] }
 

@@ -32,5 +32,5 @@ test "changing all of the water leaves nothing dissolved" {
 test "a shift inside the tank keeps the total and isn't recorded" {
   var tank = Tank.with_everywhere(10)
   tank.shift(each(Pool.all), each(Pool.all), 7)
-  expect tank.pools.sum() == 100 and tank.record.size == 10
+  expect tank.pools.sum() == 110 and tank.record.size == 11
 }
