@@ -11,6 +11,7 @@ pub table Mistake | advice: Str {
   bad_pinches     | "Try feed, or feed 3 for three pinches (1 to 999)."
   bad_percent     | "Try change 25, to change 25% of the water (1 to 100)."
   bad_purchase    | "Try buy plant, or buy 2 glimmerpips. Type shop to see what's for sale."
+  bad_rinse       | "Try rinse tank, or rinse tap."
   bad_days        | "Try next, or next 3 to go on for three days (1 to 999)."
 }
 
@@ -56,6 +57,9 @@ pub fn parse(line: Str) -> Command {
     ["buy" | "b", ..] => fail Mistake.bad_purchase
     ["test" | "t"] => :act(:use_strip)
     ["vacuum" | "v"] => :act(:vacuum)
+    ["rinse" | "r", "tank"] => :act(:rinse(:tank))
+    ["rinse" | "r", "tap"] => :act(:rinse(:tap))
+    ["rinse" | "r", ..] => fail Mistake.bad_rinse
     ["scrub"] => :act(:scrub)
     ["next" | "n"] => :next(1)
     ["next" | "n", days] => :next(parse_count(days) else fail Mistake.bad_days)

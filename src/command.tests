@@ -6,6 +6,8 @@ expect parse("n 7") == :next(7)
 expect parse("test") == :act(:use_strip)
 expect parse("vacuum") == :act(:vacuum)
 expect parse("scrub") == :act(:scrub)
+expect parse("rinse tank") == :act(:rinse(:tank))
+expect parse("Rinse TAP") == :act(:rinse(:tap))
 expect parse("dance") fails :unknown_command
 
 test "a water change can be written in several ways" {
@@ -18,6 +20,12 @@ test "things are bought by their singular or plural" {
     == :act(:buy(:fish(:emberfin), 1))
   expect parse(each("buy 2 strips", "buy 2 strip")) == :act(:buy(:supply(:strips), 2))
   expect parse(each("buy", "buy shark", "buy two plants", "buy 1 2 plants")) fails :bad_purchase
+}
+
+test "a rinse has to say where, and nothing more" {
+  expect parse(
+    each("rinse", "r", "rinse sponge", "r t", "rinse tank tap", "r tap 2")
+  ) fails :bad_rinse
 }
 
 test "a number that's out of range is refused" {
@@ -39,6 +47,8 @@ test "a command can be cut to its first letter, apart from scrub and quit" {
     ("next", " 2"),
     ("test", ""),
     ("vacuum", ""),
+    ("rinse", " tank"),
+    ("rinse", " tap"),
     ("look", ""),
     ("shop", ""),
     ("help", ""),

@@ -41,6 +41,11 @@ spec fn percent_removed(action: Action, pool: Pool) -> Int {
     (:vacuum, :muck) => 75
     (:vacuum, :algae) => 90
     (:vacuum, :ammonia_eaters | :nitrite_eaters) => 5
+    (:rinse(:tank), :ammonia | :nitrite | :nitrate) => 10
+    (:rinse(:tank), :sludge) => 75
+    (:rinse(:tank), :ammonia_eaters | :nitrite_eaters) => 5
+    (:rinse(:tap), :sludge) => 100
+    (:rinse(:tap), :ammonia_eaters | :nitrite_eaters) => 90
     (:scrub, :ammonia | :nitrite | :nitrate | :muck | :sludge | :algae) => 100
     (:scrub, :ammonia_eaters | :nitrite_eaters) => 99
     else => 0
@@ -62,6 +67,8 @@ spec fn may_take_out(action: Action, way: WayOut) -> Bool {
   match action {
     :change_water(_) => way is :water_change
     :vacuum => way is :vacuuming
+    :rinse(:tank) => way is :rinsing | :water_change
+    :rinse(:tap) => way is :rinsing
     :scrub => way is :scrubbing | :water_change
     else => false
   }
@@ -75,6 +82,7 @@ spec fn is_outcome_of(outcome: Outcome, action: Action) -> Bool {
     :buy(item, count) => outcome == :bought(item, count)
     :use_strip => outcome is :tested(_)
     :vacuum => outcome is :vacuumed
+    :rinse(rinse) => outcome is :rinsed(done, _) and done == rinse
     :scrub => outcome is :scrubbed(_, _)
   }
 }

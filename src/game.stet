@@ -21,12 +21,20 @@ const most_at_once = 999
 
 pub type Count = Int where 1 <= it <= most_at_once
 
+// Where the sponge is washed, and the part that this takes of the water, the sludge and each
+// colony.
+pub table Rinse | water: Percent | sludge: Percent | bacteria: Percent {
+  tank          | 10             | 75              | 5
+  tap           | 0              | 100             | 90
+}
+
 pub type Action =
   | feed(pinches: Count)
   | change_water(Percent)
   | buy(Item, Count)
   | use_strip
   | vacuum
+  | rinse(Rinse)
   | scrub
 
 pub type Refusal = too_little_food | no_strips | too_dear(dollars: Int)
@@ -38,6 +46,7 @@ pub type Outcome =
   | bought(Item, Count)
   | tested(Water)
   | vacuumed
+  | rinsed(Rinse, killed: Micrograms)               // of both colonies together
   | scrubbed(was_paid: Bool, bacteria: Micrograms)  // The bacteria are those that it began with.
 
 // A page of the diary: what the player did, and how things stood on the next morning.
@@ -78,6 +87,7 @@ pub fn Game.appetite(self) -> Int { @school.sum(fish => fish.room()) }
 pub fn percent_changed(outcomes: [Outcome]) -> Int {
   outcomes.sum(outcome => match outcome {
     :changed_water(percent) => percent
+    :rinsed(rinse, _) => rinse.water
     :scrubbed(_, _) => 100
     else => 0
   })
@@ -144,6 +154,12 @@ pub fn Game.act(edit self, action: Action) -> Outcome {
   // A scrub always rescues fish that haven't eaten that day, however bad things have got.
   claim if action is :scrub and (old @tank).amount(:meals) == 0 { cycle.is_fresh(@tank) }
 
+  // A rinse in tank water never costs more than a twentieth of either colony.
+  claim if action is :rinse(:tank) {
+    20 * @tank.amount(:ammonia_eaters) >= 19 * (old @tank).amount(:ammonia_eaters)
+      and 20 * @tank.amount(:nitrite_eaters) >= 19 * (old @tank).amount(:nitrite_eaters)
+  }
+
   // Each pool gains just what the action puts in, and loses just the part that it takes out.
   claim if succeeds {
     every pool: Pool {
@@ -165,8 +181,9 @@ pub fn Game.act(edit self, action: Action) -> Outcome {
     may_take_out(action, way) or @tank.total_out(way) == (old @tank).total_out(way)
   }
 
-  claim if action is :scrub {
-    @tank.total_out(:water_change) == (old @tank).total_out(:water_change) + (old @tank).dissolved()
+  claim if action is :scrub | :rinse(_) {
+    @tank.total_out(:water_change) + @tank.dissolved()
+      == (old @tank).total_out(:water_change) + (old @tank).dissolved()
   }
 
   // It goes on today's page of the diary, and earlier pages stay as they were.
@@ -180,6 +197,11 @@ pub fn Game.act(edit self, action: Action) -> Outcome {
   claim if succeeds and result is :scrubbed(was_paid, bacteria) {
     was_paid == earns_reward
       and bacteria == (old @tank).amount(:ammonia_eaters) + (old @tank).amount(:nitrite_eaters)
+  }
+
+  // A rinse reports the bacteria that it took.
+  claim if succeeds and result is :rinsed(_, killed) {
+    killed == (old @tank).bacteria() - @tank.bacteria()
   }
 
   // Nothing that's done by day kills a fish, or changes how it looked that morning.
@@ -200,6 +222,7 @@ pub fn Game.act(edit self, action: Action) -> Outcome {
       :tested(@tank.water())
     }
     :vacuum => @vacuum()
+    :rinse(rinse) => @rinse(rinse)
     :scrub => @scrub()
   }
 
@@ -229,6 +252,23 @@ fn Game.vacuum(edit self) -> Outcome {
   @tank.remove_part(:vacuuming, :ammonia_eaters, 5)
   @tank.remove_part(:vacuuming, :nitrite_eaters, 5)
   :vacuumed
+}
+
+// Washes the sludge out of the sponge, and some or most of the bacteria with it.
+fn Game.rinse(edit self, rinse: Rinse) -> Outcome {
+  claim every way: WayOut {
+    way is :rinsing
+      or @tank.total_out(way)
+        == (old @tank).total_out(way)
+          + if way is :water_change { (old @tank).dissolved() - @tank.dissolved() } else { 0 }
+  }
+
+  bacteria = @tank.bacteria()
+  @tank.change_water(rinse.water)
+  @tank.remove_part(:rinsing, :sludge, rinse.sludge)
+  @tank.remove_part(:rinsing, :ammonia_eaters, rinse.bacteria)
+  @tank.remove_part(:rinsing, :nitrite_eaters, rinse.bacteria)
+  :rinsed(rinse, bacteria - @tank.bacteria())
 }
 
 // Leaves the water perfect, and almost nothing alive to keep it so.

@@ -43,7 +43,7 @@ test "changing more than half of the water in a day frightens the fish" {
   expect not game.has_frightened_fish()
 }
 
-type Chore = buy_fish | change(Percent) | scrub | sleep
+type Chore = buy_fish | change(Percent) | rinse(Rinse) | scrub | sleep
 
 test "a fish hides just if over half of the water was changed while it was in the tank" (
   chores: List<Chore>,
@@ -56,6 +56,12 @@ test "a fish hides just if over half of the water was changed while it was in th
       :change(percent) => {
         _ = game.act(:change_water(percent))
         for fish in game.school { seen.get_or_insert(fish.name, 0) += percent }
+      }
+      :rinse(rinse) => {
+        _ = game.act(:rinse(rinse))
+        for fish in game.school {
+          seen.get_or_insert(fish.name, 0) += if rinse is :tank { 10 } else { 0 }
+        }
       }
       :scrub => {
         _ = game.act(:scrub)
@@ -178,12 +184,27 @@ test "each kind of cleaning takes its own part of each pool" {
   (action, left) = each(
     (Action.change_water(30), [700, 700, 700, 1000, 1000, 1000, 1000, 1000, 1000, 1000, 1000]),
     (Action.vacuum, [1000, 1000, 1000, 950, 950, 1000, 1000, 250, 1000, 100, 1000]),
+    (Action.rinse(:tank), [900, 900, 900, 950, 950, 1000, 1000, 1000, 250, 1000, 1000]),
+    (Action.rinse(:tap), [1000, 1000, 1000, 100, 100, 1000, 1000, 1000, 0, 1000, 1000]),
     (Action.scrub, [0, 0, 0, 10, 10, 1000, 1000, 0, 0, 0, 1000]),
   )
 
   var game = game_with_everywhere(1_000)
   _ = game.act(action)
   expect Pool.all.all(pool => game.tank.amount(pool) == left[Int(pool)])
+}
+
+test "a rinse rounds down what it takes of each colony, and reports the total" {
+  (rinse, left) = each((Rinse.tank, 38), (Rinse.tap, 4))
+  var game = game_with_everywhere(39)
+  expect game.act(:rinse(rinse)) == :rinsed(rinse, 2 * (39 - left))
+  expect game.tank.amount(each(cycle.Colony.all).cells) == left
+}
+
+test "a rinse is free, and Dad doesn't pay for one" {
+  var game = mature_game()
+  _ = game.act(:rinse(each(Rinse.all)))
+  expect game.dollars == 40 and game.is_offer_open()
 }
 
 test "both kinds of the starter's bacteria are recorded as the starter's" {

@@ -30,6 +30,7 @@ pub fn help() -> Text {
       change [N]      change N% of the water, or 25% (over {gentle_percent}% a day scares fish)
       test            spend a test strip
       vacuum          a quick tidy of the gravel and the glass
+      rinse tank|tap  wash the filter sponge, in tank water or under the tap
       scrub           a thorough cleaning: new water, and everything like new
       shop            see what's for sale, and your wish list
       buy [N] THING   such as: buy 2 glimmerpips

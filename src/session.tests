@@ -69,6 +69,7 @@ test "a line that's refused, or only asks to see something, changes nothing" {
     ("feed 1 2", "Try feed"),
     ("change 1 2", "Try change 25"),
     ("next 1 2", "Try next"),
+    ("rinse", "Try rinse tank, or rinse tap.\n"),
     ("dance", "I don't know that one."),
     ("look", "== Day 1 of 42 == $8, 0 strips, 0 pinches of food"),
     ("shop", "You have $8."),
@@ -111,6 +112,17 @@ test "a change warns just if some fish would then hide, whenever each was bought
     var tomorrow = copy session
     expect reply.contains("The fish bolt for cover.") == tomorrow.reply("next").contains("hiding")
   }
+}
+
+test "a tank rinse warns as a change of a tenth would, and a tap rinse never does" {
+  percent = each(40, 41, 60)
+  var session = Session.new()
+  for line in ["buy glimmerpip", "change {percent}"] { _ = session.reply(line) }
+  expect session.reply("rinse tap") == "You run the sponge under the tap. It smells of chlorine.\n"
+  expect one_line(session.reply("rinse tank"))
+    == "You squeeze the sponge out in a bucket of tank water, and refill."
+      + if percent > 40 { " The fish bolt for cover." } else { "" }
+  expect session.reply("next").contains("hiding") == (percent > 40)
 }
 
 test "a scrub warns if there's a fish to frighten, before Dad speaks" {
@@ -218,6 +230,8 @@ table Line     | text: Str {
   moonveil     | "buy moonveil"
   small_change | "change 30"
   big_change   | "change 90"
+  tank_rinse   | "rinse tank"
+  tap_rinse    | "rinse tap"
   scrub        | "scrub"
   next         | "next"
   skip         | "next 9"

@@ -36,6 +36,7 @@ pub table WayIn | label: Str {
 pub table WayOut | label: Str {
   water_change   | "water changes"
   vacuuming      | "vacuuming"
+  rinsing        | "rinsing"
   scrubbing      | "scrubbing"
   dead_fish      | "dead fish"
   gas            | "gas from the gravel"
