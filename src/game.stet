@@ -154,6 +154,9 @@ pub fn Game.act(edit self, action: Action) -> Outcome {
   // A scrub always rescues fish that haven't eaten that day, however bad things have got.
   claim if action is :scrub and (old @tank).amount(:meals) == 0 { cycle.is_fresh(@tank) }
 
+  // Nothing that's done by day slows the filter.
+  claim @tank.flow().percent >= (old @tank).flow().percent
+
   // A rinse in tank water never costs more than a twentieth of either colony.
   claim if action is :rinse(:tank) {
     20 * @tank.amount(:ammonia_eaters) >= 19 * (old @tank).amount(:ammonia_eaters)
@@ -450,6 +453,7 @@ fn Game.has_news(self) -> Bool {
 fn Game.give_ration(edit self, ration: Size) {
   require ration <= @pinches
   claim @pinches == old @pinches - ration and @day() == (old self).day()
+  claim @tank.amount(:sludge) == (old @tank).amount(:sludge)
   claim @school.size == (old @school).size
   claim every at in 0..@school.size { @school[at].looks_like((old @school)[at]) }
 
@@ -463,7 +467,7 @@ fn Game.give_ration(edit self, ration: Size) {
 }
 
 // Ends today, and goes on for up to `days` in all, feeding as much each day as was fed today.
-// It stops early on a morning with news. Returns the fish that died.
+// It stops early on a morning with news, or with a slower filter. Returns the fish that died.
 pub fn Game.pass_days(edit self, days: Count) -> List<Loss> {
   // However many days are skipped, a fish only dies if it gave warning before they began.
   claim @school.size + result.size == (old @school).size
@@ -484,13 +488,21 @@ pub fn Game.pass_days(edit self, days: Count) -> List<Loss> {
     every fish in skipped.school { not fish.is_hiding }
   }
 
+  // However many days are skipped, every night begins with the flow that there was when they began.
+  claim before Game.end_day(bedtime) { bedtime.tank.flow() == (old @tank).flow() }
+
   // Each skipped day gets today's ration, and days are only cut short for a reason.
   spec fed = pinches_fed(old @today)
   claim 1 <= @day() - (old self).day() <= days
   claim @pinches == old @pinches - fed * (@day() - (old self).day() - 1)
-  claim @day() == (old self).day() + days or not result.is_empty() or @has_news() or fed > @pinches
+  claim @day() == (old self).day() + days
+    or not result.is_empty()
+    or @has_news()
+    or fed > @pinches
+    or @tank.flow().percent < (old @tank).flow().percent
 
   ration = pinches_fed(@today)
+  flow = @tank.flow()
   var losses = @end_day()
   for passed in 1..days {
     invariant @day() == (old self).day() + passed
@@ -501,6 +513,7 @@ pub fn Game.pass_days(edit self, days: Count) -> List<Loss> {
     }
 
     if not losses.is_empty() or @has_news() or ration > @pinches { break }
+    if @tank.flow().percent < flow.percent { break }
     @give_ration(ration)
 
     // Nobody is in trouble, so nobody can die tonight.

@@ -108,15 +108,40 @@ test "skipping days comes to the same as playing them one at a time" (
 
   var played = copy game
   ration = pinches_fed(game.today)
+  flow = game.tank.flow()
   _ = game.pass_days(days)
   _ = played.end_day()
   while played.day() < game.day() {
     expect played.day() % 7 != 1 and played.diary[played.diary.size - 1].fish_in_trouble == 0
+    expect played.tank.flow() == flow
     for done in 0..ration by 999 { _ = played.act(:feed(min(ration - done, 999))) }
     _ = played.end_day()
   }
 
   expect played == game
+}
+
+test "skipping stops on each morning when the flow has dropped, and not because it's still low" {
+  var game = Game.new(), mornings = List<(Int, Int)>()
+  _ = game.act(:feed(180))
+  _ = game.pass_days(1)
+  while game.day() < 8 {
+    mornings.push((game.day(), game.tank.flow().percent))
+    _ = game.pass_days(9)
+  }
+
+  expect mornings == [(2, 50), (3, 10)] and game.day() == 8
+}
+
+test "skipping stops when a rinsed filter slows again, though only to what it was that morning" {
+  var game = Game.new()
+  _ = game.act(:feed(180))
+  _ = game.pass_days(1)
+  expect game.tank.flow() is :slow
+  _ = game.act(:rinse(:tank))
+  expect game.tank.flow() is :full
+  _ = game.pass_days(9)
+  expect game.day() == 3 and game.tank.flow() is :slow
 }
 
 test "skipping stops when the food runs out" {
@@ -128,6 +153,7 @@ test "skipping stops when the food runs out" {
 
 test "a day's feeding is repeated even if it's more than one command can give" {
   var game = Game.new()
+  game.tank.add(:feeding, :sludge, 40_000)  // Otherwise the flow would drop, and stop the skip.
   _ = game.act(:buy(:supply(:food), 10))
   _ = game.act(:feed(999))
   _ = game.act(:feed(1))

@@ -2,6 +2,7 @@
 import ./fish { Fish, Loss, Species }
 import ./game { Game, last_day }
 import ./prose { listed, paragraph }
+import ./tank { Flow }
 
 table pastime(species: Species, mood: Int) -> Str {
   :glimmerpip | 0 => "flickering about like dropped sequins"
@@ -108,6 +109,12 @@ table sponge(bacteria_micrograms: Int) -> Str {
   else        => "brown and slimy"
 }
 
+pub table flow_note(flow: Flow) -> Str {
+  :full    => ""
+  :slow    => " The filter is running slowly."
+  :trickle => " The filter is down to a trickle."
+}
+
 table greenery(plant_milligrams: Int) -> Str {
   0        => ""
   1..=49   => " The leaves are yellowing."
@@ -119,7 +126,8 @@ fn describe_tank(game: Game) -> Text {
   tank = game.tank
   paragraph(
     "{glass(tank.amount(:algae) / 1000)}, and {gravel(tank.amount(:muck) / 1000)}. "
-      + "The filter sponge is {sponge(tank.bacteria())}.{greenery(tank.amount(:plants) / 1000)}"
+      + "The filter sponge is {sponge(tank.bacteria())}.{flow_note(tank.flow())}"
+      + greenery(tank.amount(:plants) / 1000)
   )
 }
 

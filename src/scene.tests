@@ -66,6 +66,22 @@ test "the glass shows the algae, the gravel the muck, and the sponge both coloni
       + "The greenery sways in the current."
 }
 
+test "a low flow is told after the sponge's colour, and before the greenery" {
+  (pinches, note) = each(
+    (150, ""),
+    (155, " The filter is running slowly."),
+    (310, " The filter is down to a trickle."),
+  )
+
+  var game = Game.new()
+  _ = game.act(:buy(:supply(:food), 1))
+  _ = game.act(:feed(pinches))
+  _ = game.pass_days(1)
+  _ = game.act(:buy(:supply(:plant), 1))
+  said = describe_tank(game).words().list().join(" ")
+  expect said.ends_with("The filter sponge is white.{note} The greenery sways in the current.")
+}
+
 test "the sponge darkens as the two colonies grow together" {
   var game = Game.new()
   for _ in 0..30 {

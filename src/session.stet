@@ -42,8 +42,10 @@ fn Session.act(edit self, action: Action) -> Text {
       paragraph("{describe_purchase(item, count, @game)} You have ${@game.dollars} left.")
     :tested(water) => read_strip(water)
     :vacuumed => "You vacuum the gravel and wipe the glass. The filter can wait.\n"
-    :rinsed(:tank, _) =>
-      paragraph("You squeeze the sponge out in a bucket of tank water, and refill.{fright(@game)}")
+    :rinsed(:tank, _) => paragraph(
+      "You squeeze the sponge out in a bucket of tank water, and refill."
+        + "{scene.flow_note(@game.tank.flow())}{fright(@game)}"
+    )
     :rinsed(:tap, _) => "You run the sponge under the tap. It smells of chlorine.\n"
     :scrubbed(was_paid, _) => describe_scrub(was_paid, @game)
   }

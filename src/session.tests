@@ -125,6 +125,24 @@ test "a tank rinse warns as a change of a tenth would, and a tap rinse never doe
   expect session.reply("next").contains("hiding") == (percent > 40)
 }
 
+test "a tank rinse tells the flow that it leaves, before any warning" {
+  var session = Session.new()
+  for line in [
+    "buy 9 food", "feed 999", "feed 999", "next", "next", "buy glimmerpip", "change 40",
+  ] {
+    _ = session.reply(line)
+  }
+
+  for ending in [
+    "The filter is down to a trickle.",
+    "The filter is running slowly. The fish bolt for cover.",
+    "The fish bolt for cover.",
+  ] {
+    expect one_line(session.reply("rinse tank"))
+      == "You squeeze the sponge out in a bucket of tank water, and refill. {ending}"
+  }
+}
+
 test "a scrub warns if there's a fish to frighten, before Dad speaks" {
   (has_fish, is_paid) = (each(false, true), each(false, true))
   var session = Session.new()
@@ -346,6 +364,42 @@ test "each morning when a fish hides is shown, however many days were asked for"
     if not line.starts_with("next") { continue }
     if was_frightened { expect reply.contains("== Day {today + 1} of 42") }
     expect reply.contains("won't eat") == session.game.school.any(fish => fish.is_hiding)
+  }
+}
+
+// The flow, as a percentage, that a player would read from this reply.
+fn flow_told(reply: Str) -> Int {
+  said = one_line(reply)
+  if said.contains("down to a trickle") {
+    10
+  } else if said.contains("running slowly") {
+    50
+  } else {
+    100
+  }
+}
+
+test "no night begins with any other flow than was last shown, however many days are skipped" (
+  lines: List<Line>,
+) {
+  var session = Session.new(), shown = 100
+  for line in script(openings[each(0..openings.size)] + lines) {
+    if session.is_over() { break }
+    var played = copy session.game
+    reply = session.reply(line)
+
+    // The same nights are played one at a time, to see the flow that each began with.
+    ration = Count.of(game.pinches_fed(played.today))
+    while played.day() < session.game.day() {
+      expect played.tank.flow().percent == shown
+      _ = played.pass_days(1)
+      if played.day() < session.game.day() and ration is some(pinches) {
+        _ = played.act(:feed(pinches))
+      }
+    }
+
+    if line.starts_with("next") { expect played == session.game }
+    if ["next", "rinse", "scrub"].any(word => line.starts_with(word)) { shown = flow_told(reply) }
   }
 }
 

@@ -42,6 +42,13 @@ pub table WayOut | label: Str {
   gas            | "gas from the gravel"
 }
 
+// How well water gets through the filter, and the sludge that it takes to slow it that much.
+pub table Flow | percent: Percent | sludge: Micrograms {
+  full         | 100              | 0
+  slow         | 50               | 20_000
+  trickle      | 10               | 40_000
+}
+
 pub type Entry = entered(WayIn, Micrograms) | left(WayOut, Micrograms)
 
 // What the fish feel, and what a test strip measures.
@@ -67,6 +74,21 @@ pub fn Tank.new() -> Tank { Tank { pools: [0; 11], record: [] } }
 pub fn Tank.amount(self, pool: Pool) -> Micrograms { @pools[Int(pool)] }
 
 pub fn Tank.bacteria(self) -> Micrograms { @amount(:ammonia_eaters) + @amount(:nitrite_eaters) }
+
+pub fn Tank.flow(self) -> Flow {
+  // The claims about nights and skipped days call this too, so its limits are written out here.
+  claim (result.percent == 100) == (@amount(:sludge) < 20_000)
+  claim (result.percent == 50) == (20_000 <= @amount(:sludge) < 40_000)
+  claim (result.percent == 10) == (@amount(:sludge) >= 40_000)
+
+  if @amount(:sludge) >= Flow.trickle.sludge {
+    :trickle
+  } else if @amount(:sludge) >= Flow.slow.sludge {
+    :slow
+  } else {
+    :full
+  }
+}
 
 pub spec fn Tank.dissolved(self) -> Int {
   @amount(:ammonia) + @amount(:nitrite) + @amount(:nitrate)

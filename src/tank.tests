@@ -15,6 +15,14 @@ test "each level is its own pool, spread through forty litres" {
   expect tank.water() == Water { ammonia: 100, nitrite: 200, nitrate: 300 }
 }
 
+test "the flow drops at 20 mg of sludge, and again at 40" {
+  (sludge, percent) = each((0, 100), (19_999, 100), (20_000, 50), (39_999, 50), (40_000, 10))
+  var tank = Tank.new()
+  tank.add(:feeding, :muck, 100_000)
+  tank.add(:feeding, :sludge, sludge)
+  expect tank.flow().percent == percent
+}
+
 test "changing a quarter of the water takes a quarter of what's dissolved, and records it" {
   var tank = Tank.with_everywhere(40_000)
   tank.change_water(25)
