@@ -28,9 +28,9 @@ const dust = 4
 const most_plant_growth = 24_000
 const most_algae_growth = 3_000
 
-// The most that the colony could eat tonight.
+// The most that the colony could eat tonight. Only the part that the flow reaches gets to feed.
 pub fn capacity(tank: Tank, colony: Colony) -> Micrograms {
-  tank.amount(colony.cells) * colony.appetite
+  tank.part(colony.cells, tank.flow().percent) * colony.appetite
 }
 
 fn meal(capacity: Micrograms, food: Micrograms) -> Micrograms {
@@ -109,6 +109,16 @@ pub spec fn grew_on_food(before: Tank, after: Tank) -> Bool {
     and 2 * after.amount(:nitrite_eaters) <= 3 * before.amount(:nitrite_eaters) + 8
 }
 
+// Each colony has eaten just what this part of it would, no more and no less.
+pub spec fn fed_at(percent: Percent, before: Tank, after: Tank) -> Bool {
+  ammonia = before.amount(:ammonia) + new_ammonia(before)
+  ammonia_eaten = ammonia - after.amount(:ammonia)
+  nitrite = before.amount(:nitrite) + ammonia_eaten - ammonia_eaten / 20
+  nitrite_eaten = nitrite - after.amount(:nitrite)
+  ammonia_eaten == meal(10 * (before.amount(:ammonia_eaters) * percent / 100), ammonia)
+    and nitrite_eaten == meal(9 * (before.amount(:nitrite_eaters) * percent / 100), nitrite)
+}
+
 // The sludge has gained a twentieth of the muck that was left at the night's end, and lost nothing.
 pub spec fn trapped_muck(before: Tank, after: Tank) -> Bool {
   trapped = after.amount(:sludge) - before.amount(:sludge)
@@ -122,6 +132,7 @@ pub spec fn is_fresh(tank: Tank) -> Bool {
 
 pub fn pass_night(edit tank: Tank) {
   claim grew_on_food(old tank, tank)
+  claim fed_at((old tank).flow().percent, old tank, tank)
   claim trapped_muck(old tank, tank)
 
   // One night can't foul a fresh tank, however few bacteria it has, and no meal outlasts it.

@@ -88,6 +88,17 @@ test "a colony eats at half speed when 6 mg of its food is in the water" {
   expect tank.amount(colony.cells) == 1_000 - 90 + eaten / 20 + 4
 }
 
+test "only the flow's part of a colony feeds, rounded down, but all of it dies back" {
+  (sludge, feeding) = each((19_999, 1_019), (20_000, 509), (39_999, 509), (40_000, 101))
+  (colony, appetite) = each((Colony.ammonia_eaters, 10), (Colony.nitrite_eaters, 9))
+
+  // The dead bacteria add to the sludge, but the night goes by the flow at bedtime.
+  tank = after_night([(colony.cells, 1_019), (colony.food, 6_000), (:sludge, sludge)])
+  eaten = feeding * appetite / 2
+  expect tank.amount(colony.food) == 6_000 - eaten and tank.amount(:sludge) == sludge + 4
+  expect tank.amount(colony.cells) == 1_019 - 91 + eaten / 20 + 4
+}
+
 test "plants take nitrate first, then algae take some, and then a hundredth escapes as gas" {
   tank = after_night([(:nitrate, 56_000), (:plants, 50_000)])
   expect tank.amount(:plants) == 50_000 + 6_000 - 560 and tank.amount(:muck) == 560 - 28

@@ -400,7 +400,8 @@ fn Game.end_day(edit self) -> List<Loss> {
   // The bacteria grow slowly, and only on what they eat.
   claim cycle.grew_on_food(old @tank, @tank)
 
-  // The sponge clogs a little more.
+  // The flow at bedtime is the part of each colony that feeds, and only then does the sponge clog.
+  claim cycle.fed_at((old @tank).flow().percent, old @tank, @tank)
   claim cycle.trapped_muck(old @tank, @tank)
 
   // By night, only a trace of bacteria comes in, and only gas and the dead go out.

@@ -171,10 +171,12 @@ test "skipping stops on the first morning of distress" {
   expect game.day() == 3 and game.school[0].health == :distressed(:ammonia)
 }
 
-// A tank with no fish, whose bacteria have grown on four weeks of food.
+// A tank with no fish, whose bacteria have grown on four weeks of food, in a filter that was
+// rinsed whenever it slowed.
 fn mature_game() -> Game {
   var game = Game.new()
   while game.day() < offer_day {
+    if game.tank.flow() is not :full { _ = game.act(:rinse(:tank)) }
     _ = game.act(:feed(5))
     _ = game.end_day()
   }

@@ -4,7 +4,8 @@ import ./session { Session }
 
 // On each day, types the plan's lines for that day, and then feeds the fish and goes to bed.
 // An attentive player changes half of the water on any morning that shows distress.
-pub fn play(plan: [(Int, Text)], is_attentive: Bool) -> Game {
+// On any morning that shows a low flow, the player types `when_slow`.
+pub fn play(plan: [(Int, Text)], is_attentive: Bool, when_slow: Str = "rinse tank") -> Game {
   var session = Session.new(), morning = ""
   while not session.is_over() {
     for (day, line) in plan {
@@ -12,6 +13,7 @@ pub fn play(plan: [(Int, Text)], is_attentive: Bool) -> Game {
     }
 
     if is_attentive and morning.contains("  ! ") { _ = session.reply("change 50") }
+    if morning.contains("slowly") or morning.contains("trickle") { _ = session.reply(when_slow) }
     if session.game.pinches < 15 { _ = session.reply("buy food") }
     _ = session.reply("feed")
     morning = session.reply("next")
@@ -71,11 +73,15 @@ test "a player in a hurry loses fish, even with a water change at each sign of d
   expect play(hasty, is_attentive: each(false, true)).losses().size >= 2
 }
 
-test "one scrub kills fish in a tank that needed no care, and one vacuuming does no harm" {
+test "one scrub kills fish in a tank that only needed rinsing, and one vacuuming does no harm" {
   expect play(fishless() + [(37, "scrub")], is_attentive: false).losses().size >= 5
   expect days_of_trouble(play(fishless() + [(37, "vacuum")], is_attentive: false)) == 0
 }
 
 test "taking Dad's money costs the patient player fish" {
   expect not play(patient + [(33, "scrub")], is_attentive: true).losses().is_empty()
+}
+
+test "rinsing a slow filter under the tap costs the patient player fish" {
+  expect not play(patient, is_attentive: true, when_slow: "rinse tap").losses().is_empty()
 }

@@ -11,6 +11,11 @@ test "both careful ways of playing win every star" {
   expect stars_for(each(patient, fishless())).size == 3
 }
 
+test "neither careful way wins the third star unless the sponge is rinsed" {
+  game = play(each(patient, fishless()), is_attentive: true, when_slow: each("look", "vacuum"))
+  expect not is_won(:balanced, game)
+}
+
 test "an empty tank wins nothing, and nor does last-minute shopping" {
   expect stars_for([]).is_empty()
   expect stars_for([(37, "buy glimmerpip")]).is_empty()
@@ -96,8 +101,9 @@ test "the verdict counts the stars that it marks as won" {
   expect verdict.count("★ won") == stars and verdict.count("☆ missed") == 3 - stars
 }
 
-// Plays a game whose bacteria have grown on five weeks of food. The wish list comes home on day 35,
-// with its species mixed up, apart from one fish on `last_purchase`. They share `ration` each day.
+// Plays a game whose bacteria have grown on five weeks of food, in a filter that's rinsed whenever
+// it slows. The wish list comes home on day 35, with its species mixed up, apart from one fish on
+// `last_purchase`. They share `ration` each day.
 fn play_last_week(last_fish: Species, last_purchase: Int, ration: Size) -> Game {
   var wishes = Species.all.reversed() + [Species.glimmerpip, :emberfin, :glimmerpip, :mudwhisker]
   wishes.remove(wishes.find(last_fish) else panic("every species is wished for"))
@@ -109,6 +115,7 @@ fn play_last_week(last_fish: Species, last_purchase: Int, ration: Size) -> Game 
       for species in wishes { _ = game.act(:buy(:fish(species), 1)) }
     }
 
+    if game.tank.flow() is not :full { _ = game.act(:rinse(:tank)) }
     if game.day() == last_purchase { _ = game.act(:buy(:fish(last_fish), 1)) }
     pinches = if game.day() < 35 { 5 } else { ration }
     if Count.of(pinches) is some(count) { _ = game.act(:feed(count)) }
