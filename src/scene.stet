@@ -73,12 +73,13 @@ fn describe_school(school: [Fish], day: Int) -> Text {
 }
 
 // What to do about a fish that's close to death, if there is one.
-fn advice(school: [Fish]) -> Text {
+fn advice(school: [Fish], flow: Flow) -> Text {
   if not school.any(fish => fish.health is :dying(_)) { return "" }
   is_any_starving = school.any(fish => fish.belly() is :starving)
+  rinse = if flow is :full { "" } else { " Rinse that sponge too, in tank water." }
   paragraph(
     "You ring the shop. \"No food today, since it turns into ammonia. Change all of the water, "
-      + "and vacuum until the gravel is clean.\""
+      + "and vacuum until the gravel is clean.{rinse}\""
       + if is_any_starving { " But a starving fish may not survive the fast." } else { "" }
   )
 }
@@ -137,7 +138,7 @@ pub fn describe(game: Game) -> Text {
   school = if game.school.is_empty() {
     "    There are no fish.\n"
   } else {
-    describe_school(game.school, game.day()) + advice(game.school)
+    describe_school(game.school, game.day()) + advice(game.school, game.tank.flow())
   }
 
   "== Day {game.day()} of {last_day} == {purse}\n{describe_tank(game)}{school}"

@@ -34,6 +34,14 @@ test "a dying fish is said to be dying, however hungry or frightened it is" {
   expect said.starts_with("! Pip the") and said.contains("close to death")
 }
 
+test "the shop only says to rinse the sponge while the flow is low" {
+  flow = each(Flow.all)
+  said = advice([fish_after(:emberfin, 1, [0, 600], 0)], flow).words().list().join(" ")
+  expect said.ends_with(
+    if flow is :full { "is clean.\"" } else { "is clean. Rinse that sponge too, in tank water.\"" }
+  )
+}
+
 // The proof that one turn is enough for a rescue needs under 60 mg of muck.
 test "gravel only looks clean when there's too little muck to foul fresh water" {
   var game = Game.new()

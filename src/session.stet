@@ -41,7 +41,7 @@ fn Session.act(edit self, action: Action) -> Text {
     :bought(item, count) =>
       paragraph("{describe_purchase(item, count, @game)} You have ${@game.dollars} left.")
     :tested(water) => read_strip(water)
-    :vacuumed => "You vacuum the gravel and wipe the glass. The filter can wait.\n"
+    :vacuumed => describe_vacuuming(@game)
     :rinsed(:tank, _) => paragraph(
       "You squeeze the sponge out in a bucket of tank water, and refill."
         + "{scene.flow_note(@game.tank.flow())}{fright(@game)}"
@@ -79,6 +79,11 @@ fn offer() -> Text {
     "Dad peers into the tank. \"When did you last clean that filter? There's "
       + "${offer_dollars} in it for you if you give the whole thing a proper scrub.\""
   )
+}
+
+fn describe_vacuuming(game: Game) -> Text {
+  aside = if game.tank.flow() is :full { " The filter can wait." } else { "" }
+  "You vacuum the gravel and wipe the glass.{aside}\n"
 }
 
 fn describe_scrub(was_paid: Bool, game: Game) -> Text {

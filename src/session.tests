@@ -143,6 +143,13 @@ test "a tank rinse tells the flow that it leaves, before any warning" {
   }
 }
 
+test "after a vacuuming, the filter can only wait if its flow is full" {
+  (pinches, aside) = each((150, " The filter can wait."), (155, ""), (310, ""))
+  var session = Session.new()
+  for line in ["buy food", "feed {pinches}", "next"] { _ = session.reply(line) }
+  expect session.reply("vacuum") == "You vacuum the gravel and wipe the glass.{aside}\n"
+}
+
 test "a scrub warns if there's a fish to frighten, before Dad speaks" {
   (has_fish, is_paid) = (each(false, true), each(false, true))
   var session = Session.new()
@@ -315,7 +322,9 @@ test "the shop's advice follows the fish, once, just when one is shown close to 
       (_, some(advice)) = screen.cut_text("\nYou ring the shop. ") else continue
       expect one_line(advice)
         == "\"No food today, since it turns into ammonia. Change all of the water, and vacuum "
-          + "until the gravel is clean.\""
+          + "until the gravel is clean."
+          + (if flow_told(screen) < 100 { " Rinse that sponge too, in tank water." } else { "" })
+          + "\""
           + if said.contains(", and starving") {
             " But a starving fish may not survive the fast."
           } else {
@@ -327,11 +336,13 @@ test "the shop's advice follows the fish, once, just when one is shown close to 
 
 // The player goes by the screen alone. Returns what the next morning says.
 fn do_as_the_shop_says(take session: Session, bedtime: Str) -> Text {
+  is_told_to_rinse = one_line(session.reply("look")).contains("Rinse that sponge too")
   _ = session.reply("change 100")
   while not one_line(session.reply("look")).contains(", and the gravel is clean. The filter") {
     _ = session.reply("vacuum")
   }
 
+  if is_told_to_rinse { _ = session.reply("rinse tank") }
   session.reply(bedtime)
 }
 
