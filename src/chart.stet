@@ -2,6 +2,7 @@
 import ./fish { Poison }
 import ./game { Day, percent_changed, pinches_fed }
 import ./prose { thousandths }
+import ./tank { Flow }
 
 const margin = 18
 const blocks: List<Text> = [" ", "▁", "▂", "▃", "▄", "▅", "▆", "▇", "█"]
@@ -66,6 +67,14 @@ fn cleaning_mark(day: Day) -> Text {
   }
 }
 
+fn rinse_mark(day: Day) -> Text {
+  if day.outcomes.any(outcome => outcome is :rinsed(:tap, _)) {
+    "T"
+  } else {
+    mark(day.outcomes.any(outcome => outcome is :rinsed(:tank, _)), "r")
+  }
+}
+
 fn fish_bought(day: Day) -> Int {
   day.outcomes.sum(outcome => if outcome is :bought(:fish(_), count) { count } else { 0 })
 }
@@ -91,7 +100,14 @@ fn action_panel(days: [Day]) -> Text {
     + row("plant, starter", days.map(day => supply_mark(day)), "b: both")
     + row("changed water", days.map(day => water_mark(day)), "3: up to 30%")
     + row("vacuumed, SCRUBBED", days.map(day => cleaning_mark(day)))
+    + row("rinsed sponge", days.map(day => rinse_mark(day)), "T: tap")
     + row("tested", days.map(day => mark(day.outcomes.any(outcome => outcome is :tested(_)), "t")))
+}
+
+table flow_mark(flow: Flow) -> Text {
+  :full    => "█"
+  :slow    => "▄"
+  :trickle => "▁"
 }
 
 fn fish_panel(days: [Day]) -> Text {
@@ -111,6 +127,7 @@ pub fn draw(days: [Day]) -> Text {
   rule = "{" ".repeat(margin)} ├{"─".repeat(days.size)}┤\n"
   panels: List<Text> = [
     action_panel(days),
+    row("filter flow", days.map(day => flow_mark(day.flow)), "█ full"),
     poison_panel(:ammonia, days.map(day => day.water.ammonia)),
     colony_panel("ammonia eaters", days.map(day => day.ammonia_eaters)),
     poison_panel(:nitrite, days.map(day => day.water.nitrite)),

@@ -6,6 +6,7 @@ const quiet_day = Day {
   water: Water {},
   ammonia_eaters: 0,
   nitrite_eaters: 0,
+  flow: :full,
   fish: 0,
   fish_in_trouble: 0,
   losses: [],
@@ -60,6 +61,17 @@ test "each action is in its day's column, above that night's water" {
   )
 }
 
+test "a tap rinse is marked over a tank rinse, and only a tank rinse changes water" {
+  chart = draw([
+    Day { ..quiet_day, outcomes: [:rinsed(:tank, 0)] },
+    Day { ..quiet_day, outcomes: [:rinsed(:tap, 0)] },
+    Day { ..quiet_day, outcomes: [:rinsed(:tank, 0), :rinsed(:tap, 0), :rinsed(:tank, 0)] },
+    Day { ..quiet_day, outcomes: [:scrubbed(false, 0)] },
+  ])
+
+  expect has_row(chart, each("rinsed sponge │rTT │", "changed water │1 2+│"))
+}
+
 // Every quantity peaks on a day of its own, so none can stand in for another.
 test "each panel draws its own quantity, to its own scale" {
   chart = draw([
@@ -69,12 +81,18 @@ test "each panel draws its own quantity, to its own scale" {
       water: Water { ammonia: 800, nitrite: 100 },
     },
     Day { ..quiet_day, water: Water { ammonia: 500, nitrite: 300 }, ammonia_eaters: 8_000 },
-    Day { ..quiet_day, water: Water { ammonia: 13, nitrite: 1_600 }, ammonia_eaters: 2_000 },
+    Day {
+      ..quiet_day,
+      water: Water { ammonia: 13, nitrite: 1_600 },
+      ammonia_eaters: 2_000,
+      flow: :slow,
+    },
     Day {
       ..quiet_day,
       outcomes: [:bought(:supply(:plant), 1), :bought(:supply(:starter), 1)],
       water: Water { nitrite: 1_000, nitrate: 2_500 },
       nitrite_eaters: 3_000,
+      flow: :trickle,
     },
     Day { ..quiet_day, water: Water { nitrate: 10_000 }, nitrite_eaters: 500 },
   ])
@@ -86,7 +104,10 @@ test "each panel draws its own quantity, to its own scale" {
         plant, starter │s  b │ b: both
          changed water │     │ 3: up to 30%
     vacuumed, SCRUBBED │     │
+         rinsed sponge │     │ T: tap
                 tested │     │
+                       ├─────┤
+           filter flow │██▄▁█│ █ full
                        ├─────┤
                AMMONIA │█    │ 0.8 mg/L
               peak 0.8 │█▄   │

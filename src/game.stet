@@ -4,7 +4,7 @@ part effects
 import ./cycle
 import ./fish { Fish, Loss, Species, disturb, is_clean, share_food, sleep_all }
 import ./shop { Item }
-import ./tank { Micrograms, Percent, Pool, Tank, Water, WayIn, WayOut }
+import ./tank { Flow, Micrograms, Percent, Pool, Tank, Water, WayIn, WayOut }
 
 pub const last_day = 42
 pub const weekly_dollars = 5
@@ -55,6 +55,7 @@ pub data Day {
   water: Water,
   ammonia_eaters: Micrograms,
   nitrite_eaters: Micrograms,
+  flow: Flow,
   fish: Size,
   fish_in_trouble: Size,
   losses: List<Loss>,
@@ -346,6 +347,7 @@ fn Game.page(self, take losses: List<Loss>) -> Day {
     water: @tank.water(),
     ammonia_eaters: @tank.amount(:ammonia_eaters),
     nitrite_eaters: @tank.amount(:nitrite_eaters),
+    flow: @tank.flow(),
     fish: @school.size,
     fish_in_trouble: @school.count(fish => fish.is_in_trouble()),
     losses,

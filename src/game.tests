@@ -264,6 +264,14 @@ test "the history ends with a page for a day that isn't finished" {
   expect game.history()[1].outcomes == [:vacuumed]
 }
 
+test "a page has the next morning's flow, or the flow just now if its day isn't finished" {
+  var game = Game.new()
+  _ = game.act(:feed(200))
+  _ = game.end_day()
+  _ = game.act(:rinse(:tank))
+  expect game.history().map(day => day.flow) == [:slow, :full]
+}
+
 type Nights = Int where 0 <= it <= 4
 
 test "the tank's record matches what the player did" (plan: List<(Action, Nights)>) {

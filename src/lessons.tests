@@ -18,6 +18,7 @@ test "a scrub is mentioned once the two colonies together come to a milligram" {
     water: Water {},
     ammonia_eaters: 0,
     nitrite_eaters: 0,
+    flow: :full,
     fish: 0,
     fish_in_trouble: 0,
     losses: [],
