@@ -3,7 +3,7 @@ import ./fish { Loss }
 import ./game { Day, pinches_fed }
 import ./prose { bullet, listed, paragraph, thousandths }
 
-// A scrub is only worth a mention if there was a colony to lose.
+// A scrub or a tap rinse is only worth a mention if there was a colony to lose.
 const notable_bacteria = 1_000
 
 fn scrubs(days: [Day]) -> Text {
@@ -22,6 +22,29 @@ fn scrubs(days: [Day]) -> Text {
   }
 
   notes
+}
+
+fn tap_rinses(days: [Day]) -> Text {
+  var notes = ""
+  for at, day in days {
+    for outcome in day.outcomes {
+      if outcome is :rinsed(:tap, killed) and killed >= notable_bacteria {
+        notes.add(
+          bullet(
+            "On day {at + 1} the tap's chlorine killed {thousandths(killed)} mg of bacteria. "
+              + "Tank water would have spared most of them."
+          )
+        )
+      }
+    }
+  }
+
+  notes
+}
+
+fn clogging(days: [Day]) -> Text {
+  if days.all(day => day.flow is :full) { return "" }
+  bullet("Sludge slowed the filter, so less food reached the bacteria.")
 }
 
 fn wasted_food(days: [Day]) -> Text {
@@ -61,5 +84,7 @@ pub fn write(days: [Day]) -> Text {
   )
     + wasted_food(days)
     + scrubs(days)
+    + tap_rinses(days)
+    + clogging(days)
     + deaths(days)
 }

@@ -1,6 +1,17 @@
-import ./game { Game }
+import ./game { Game, Rinse }
 import ./players
-import ./tank { Water }
+import ./tank { Flow, Water }
+
+const quiet_day = Day {
+  outcomes: [],
+  water: Water {},
+  ammonia_eaters: 0,
+  nitrite_eaters: 0,
+  flow: :full,
+  fish: 0,
+  fish_in_trouble: 0,
+  losses: [],
+}
 
 fn lessons_of(plan: [(Int, Text)]) -> Text {
   write(players.play(plan, is_attentive: false).history()).words().list().join(" ")
@@ -13,17 +24,6 @@ test "a harmful scrub is named, and so is what it led to" {
 }
 
 test "a scrub is mentioned once the two colonies together come to a milligram" {
-  quiet_day = Day {
-    outcomes: [],
-    water: Water {},
-    ammonia_eaters: 0,
-    nitrite_eaters: 0,
-    flow: :full,
-    fish: 0,
-    fish_in_trouble: 0,
-    losses: [],
-  }
-
   bacteria = each(999, 1_000)
   notes = scrubs([quiet_day, Day { ..quiet_day, outcomes: [:scrubbed(false, bacteria)] }])
   expect notes.contains("On day 2 you scrubbed away 1.0 mg") == (bacteria == 1_000)
@@ -67,6 +67,44 @@ test "the lessons give each notable scrub, with the bacteria that were there as 
   expect lessons.count("you scrubbed away") == notes.size
   for note in notes { expect lessons.contains(note) }
 }
+
+test "a tap rinse is mentioned once it kills a milligram, and a tank rinse never is" {
+  (rinse, killed) = (each(Rinse.all), each(999, 1_000))
+  notes = tap_rinses([quiet_day, Day { ..quiet_day, outcomes: [:rinsed(rinse, killed)] }])
+  expect notes.is_empty() == (rinse is :tank or killed == 999)
+}
+
+test "a tap rinse is blamed for what it killed, and not for all that lived there" {
+  expect lessons_of([(1, "buy 3 starters"), (1, "rinse tap")]).contains("chlorine killed 1.4 mg")
+  expect not lessons_of([(1, "buy 2 starters"), (1, "rinse tap")]).contains("chlorine")
+}
+
+test "scrubs come first, then each tap rinse, then the sludge just once, and then deaths" {
+  lessons = write([
+    Day {
+      ..quiet_day,
+      outcomes: [:rinsed(:tap, 15_600), :rinsed(:tap, 1_560)],
+      losses: [Loss { name: "Pip", species: :glimmerpip, death: :starved }],
+    },
+    Day { ..quiet_day, flow: each(Flow.slow, Flow.trickle) },
+    Day { ..quiet_day, outcomes: [:scrubbed(false, 2_000)], flow: each(Flow.all) },
+  ])
+
+  expect lessons.ends_with("""
+    live in the filter.
+      - On day 3 you scrubbed away 2.0 mg of bacteria, all but a trace. The brown
+        slime on the sponge was what kept the water safe.
+      - On day 1 the tap's chlorine killed 15.6 mg of bacteria. Tank water would
+        have spared most of them.
+      - On day 1 the tap's chlorine killed 1.6 mg of bacteria. Tank water would
+        have spared most of them.
+      - Sludge slowed the filter, so less food reached the bacteria.
+      - On the night of day 1, hunger killed Pip.
+
+    """)
+}
+
+expect not write([quiet_day]).contains("Sludge")
 
 test "a death is put down to its night and its cause" {
   var game = Game.new()
