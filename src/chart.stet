@@ -111,7 +111,7 @@ table flow_mark(flow: Flow) -> Text {
 }
 
 fn fish_panel(days: [Day]) -> Text {
-  row("FISH in trouble", days.map(day => digit(day.fish_in_trouble)))
+  row("FISH in trouble", days.map(day => digit(day.fish_in_trouble.size)))
     + row("died", days.map(day => digit(day.losses.size)))
 }
 

@@ -1,4 +1,4 @@
-import ./fish { Loss, Species }
+import ./fish { Fish, Loss, Species }
 import ./tank { Water }
 
 const quiet_day = Day {
@@ -8,7 +8,7 @@ const quiet_day = Day {
   nitrite_eaters: 0,
   flow: :full,
   fish: 0,
-  fish_in_trouble: 0,
+  fish_in_trouble: [],
   losses: [],
 }
 
@@ -32,7 +32,7 @@ test "each action is in its day's column, above that night's water" {
       ..quiet_day,
       outcomes: [:tested(Water {}), :changed_water(25)],
       water: Water { ammonia: 2_000 },
-      fish_in_trouble: 2,
+      fish_in_trouble: [Fish.new("Ash", :emberfin), Fish.new("Cinder", :emberfin)],
     },
     Day {
       ..quiet_day,

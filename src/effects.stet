@@ -115,5 +115,5 @@ spec fn Day.shows(self, game: Game) -> Bool {
     and @nitrite_eaters == game.tank.amount(:nitrite_eaters)
     and @flow == game.tank.flow()
     and @fish == game.school.size
-    and @fish_in_trouble == game.school.count(fish => fish.is_in_trouble())
+    and @fish_in_trouble == game.school.filter(fish => fish.is_in_trouble())
 }

@@ -57,7 +57,7 @@ pub data Day {
   nitrite_eaters: Micrograms,
   flow: Flow,
   fish: Size,
-  fish_in_trouble: Size,
+  fish_in_trouble: List<Fish>,  // in the order bought
   losses: List<Loss>,
 }
 
@@ -349,7 +349,7 @@ fn Game.page(self, take losses: List<Loss>) -> Day {
     nitrite_eaters: @tank.amount(:nitrite_eaters),
     flow: @tank.flow(),
     fish: @school.size,
-    fish_in_trouble: @school.count(fish => fish.is_in_trouble()),
+    fish_in_trouble: @school.filter(fish => fish.is_in_trouble()),
     losses,
   }
 }

@@ -112,7 +112,7 @@ test "skipping days comes to the same as playing them one at a time" (
   _ = game.pass_days(days)
   _ = played.end_day()
   while played.day() < game.day() {
-    expect played.day() % 7 != 1 and played.diary[played.diary.size - 1].fish_in_trouble == 0
+    expect played.day() % 7 != 1 and played.diary[played.diary.size - 1].fish_in_trouble.is_empty()
     expect played.tank.flow() == flow
     for done in 0..ration by 999 { _ = played.act(:feed(min(ration - done, 999))) }
     _ = played.end_day()

@@ -9,7 +9,7 @@ const quiet_day = Day {
   nitrite_eaters: 0,
   flow: :full,
   fish: 0,
-  fish_in_trouble: 0,
+  fish_in_trouble: [],
   losses: [],
 }
 

@@ -52,7 +52,9 @@ pub fn fishless() -> List<(Int, Text)> {
   plan
 }
 
-fn days_of_trouble(game: Game) -> Size { game.diary.count(day => day.fish_in_trouble > 0) }
+fn days_of_trouble(game: Game) -> Size {
+  game.diary.count(day => not day.fish_in_trouble.is_empty())
+}
 
 test "a patient player gets the whole wish list, and loses none" {
   game = play(patient, is_attentive: true)

@@ -1,6 +1,6 @@
 // Judges a finished game. There are three stars to win.
 import ./fish { Fish, Species }
-import ./game { Game }
+import ./game { Day, Game }
 import ./prose { listed, paragraph }
 import ./shop { wished_for }
 
@@ -24,10 +24,14 @@ fn has_wish_list(school: [Fish]) -> Bool {
   )
 }
 
+fn is_calm(morning: Day) -> Bool {
+  morning.fish_in_trouble.is_empty() and morning.losses.is_empty()
+}
+
 // The last morning is judged like those that would follow it.
 fn stays_safe_unattended(game: Game) -> Bool {
   mornings = game.diary.last_items(1) + game.forecast(unattended_nights)
-  mornings.all(day => day.fish_in_trouble == 0 and day.losses.is_empty())
+  mornings.all(day => is_calm(day))
 }
 
 pub fn is_won(star: Star, game: Game) -> Bool {
@@ -51,6 +55,27 @@ fn roll_call(heading: Str, school: [Fish], fits: fn(Fish) -> Bool) -> Text {
   if names.is_empty() { "" } else { paragraph("{heading}: {listed(names)}.") }
 }
 
+fn ailment(fish: Fish) -> Str {
+  match fish.health {
+    :distressed(poison) | :dying(poison) => poison.name
+    :well | :mending => "hunger"
+  }
+}
+
+// Says what would go wrong first, if the extra week is all that loses the third star. A fish is
+// always in trouble before it dies, so that's never a death.
+fn foreseen_trouble(game: Game) -> Text {
+  if not game.school.any(fish => counts(fish)) { return "" }
+  if not game.diary.last_items(1).all(day => is_calm(day)) { return "" }
+  for at, day in game.forecast(unattended_nights) {
+    fish = day.fish_in_trouble.first() else continue
+    nights = (at + 1).with_noun("night", "nights")
+    return paragraph("On food alone, {fish.name} would suffer from {ailment(fish)} after {nights}.")
+  }
+
+  ""
+}
+
 pub fn write(game: Game) -> Text {
   var lines = "", won = 0
   for star in Star.all {
@@ -66,5 +91,6 @@ pub fn write(game: Game) -> Text {
       fish => fish.belly() is :starving,
     )
     + roll_call("In distress on the last morning", game.school, fish => fish.is_in_distress())
+    + foreseen_trouble(game)
     + paragraph("You tell the woman at the shop. {remark(won)}")
 }

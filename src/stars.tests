@@ -1,6 +1,7 @@
 import ./game { Count }
 import ./players { fishless, hasty, patient, play }
 import ./prose { listed }
+import ./tank { Water }
 
 fn stars_for(plan: [(Int, Text)]) -> List<Star> {
   game = play(plan, is_attentive: true)
@@ -56,7 +57,7 @@ test "a tank counts as safe just if really playing on for a week shows no distre
 
   is_safe = stays_safe_unattended(game)
   for _ in 0..7 { feed_and_sleep(edit game) }
-  expect is_safe == game.diary.last_items(8).all(day => day.fish_in_trouble == 0)
+  expect is_safe == game.diary.last_items(8).all(day => day.fish_in_trouble.is_empty())
 }
 
 test "the third star agrees with playing on, however hungry or frightened the fish are" {
@@ -80,7 +81,7 @@ test "the third star agrees with playing on, however hungry or frightened the fi
   _ = game.act(:buy(:supply(:food), 1))
   for _ in 0..7 { feed_and_sleep(edit game) }
   week = game.diary.last_items(8)
-  expect is_star_won == week.all(day => day.fish > 0 and day.fish_in_trouble == 0)
+  expect is_star_won == week.all(day => day.fish > 0 and day.fish_in_trouble.is_empty())
 }
 
 fn feed_and_sleep(edit game: Game) {
@@ -186,9 +187,72 @@ test "any trouble on the last morning loses the third star, as it does in the we
 
 test "a death on the last night loses the third star, though the survivors would be fine" {
   game = play([(36, "buy glimmerpip"), (39, "buy moonveil")], is_attentive: false)
-  expect game.diary[41].losses.size == 1 and game.diary[41].fish_in_trouble == 0
-  expect game.forecast(7).all(day => day.fish == 1 and day.fish_in_trouble == 0)
+  expect game.diary[41].losses.size == 1 and game.diary[41].fish_in_trouble.is_empty()
+  expect game.forecast(7).all(day => day.fish == 1 and day.fish_in_trouble.is_empty())
   expect not is_won(:balanced, game)
+}
+
+// Plays on for a week, and words the first trouble that it meets, or returns "".
+fn first_trouble_played(take game: Game) -> Text {
+  _ = game.act(:buy(:supply(:food), 1))
+  for night in 1..=7 {
+    feed_and_sleep(edit game)
+    for fish in game.school {
+      cause = match fish.health {
+        :distressed(poison) | :dying(poison) => poison.name
+        _ if fish.belly() is :starving => "hunger"
+        else => continue
+      }
+
+      unit = if night == 1 { "night" } else { "nights" }
+      return "On food alone, {fish.name} would suffer from {cause} after {night} {unit}.\n"
+    }
+  }
+
+  ""
+}
+
+test "the verdict says what playing on would bring, just if that week alone loses the star" {
+  game = if each(false, true) {
+    play_pair(each(Species.all), each(35..=41), each(36, 40, 42), each(1, 3, 5, 60))
+  } else {
+    play(patient + [(each(38..=42), each("rinse tap", "vacuum", "feed 30"))], is_attentive: true)
+  }
+
+  is_week_decisive = game.school.any(fish => fish.nights >= 7)
+    and game.school.all(fish => not fish.is_in_trouble())
+    and game.diary[41].losses.is_empty()
+  reason = if is_week_decisive { first_trouble_played(game) } else { "" }
+  expect write(game).contains("On food alone") == not reason.is_empty()
+  if is_week_decisive {
+    expect write(game).contains("no distress.\n{reason}You tell the woman")
+    expect is_won(:balanced, game) == reason.is_empty()
+  }
+}
+
+test "the extra week isn't blamed if no fish counts, or one died on the last night" {
+  var plan: List<(Int, Text)> = [(42, "change 50"), (42, "buy 5 glimmerpips")]
+  has_death = each(false, true)
+  if has_death { plan += [(36, "buy glimmerpip"), (39, "buy moonveil")] }
+  game = play(plan, is_attentive: false)
+  expect game.diary[41].losses.is_empty() == not has_death
+  expect game.diary[41].fish_in_trouble.is_empty()
+  expect game.forecast(7).any(day => not day.fish_in_trouble.is_empty())
+  expect not write(game).contains("On food alone")
+}
+
+test "a fish that's both starving and in distress is said to suffer from its poison" {
+  var fish = Fish.new("Ash", :emberfin)
+  for _ in 0..6 { _ = fish.sleep(Water {}) }
+  expect ailment(fish) == "hunger"
+  (water, poison) = each(
+    (Water { ammonia: 500 }, "ammonia"),
+    (Water { nitrite: 4_000 }, "nitrite"),
+    (Water { nitrate: 20_000 }, "nitrate"),
+  )
+
+  _ = fish.sleep(water)
+  expect ailment(fish) == poison
 }
 
 test "the starving are named before those in distress, and a fish can be both" {
