@@ -109,14 +109,19 @@ pub spec fn grew_on_food(before: Tank, after: Tank) -> Bool {
     and 2 * after.amount(:nitrite_eaters) <= 3 * before.amount(:nitrite_eaters) + 8
 }
 
+// What bacteria eat in a night, if they could manage `most`. They're slower when food is scarce.
+spec fn intake(most: Int, food: Int) -> Int {
+  min(food, most * (100 * food / (food + 6_000)) / 100)
+}
+
 // Each colony has eaten just what this part of it would, no more and no less.
 pub spec fn fed_at(percent: Percent, before: Tank, after: Tank) -> Bool {
   ammonia = before.amount(:ammonia) + new_ammonia(before)
   ammonia_eaten = ammonia - after.amount(:ammonia)
   nitrite = before.amount(:nitrite) + ammonia_eaten - ammonia_eaten / 20
   nitrite_eaten = nitrite - after.amount(:nitrite)
-  ammonia_eaten == meal(10 * (before.amount(:ammonia_eaters) * percent / 100), ammonia)
-    and nitrite_eaten == meal(9 * (before.amount(:nitrite_eaters) * percent / 100), nitrite)
+  ammonia_eaten == intake(10 * (before.amount(:ammonia_eaters) * percent / 100), ammonia)
+    and nitrite_eaten == intake(9 * (before.amount(:nitrite_eaters) * percent / 100), nitrite)
 }
 
 // The sludge has gained a twentieth of the muck that was left at the night's end, and lost nothing.

@@ -205,7 +205,8 @@ pub fn Game.act(edit self, action: Action) -> Outcome {
 
   // A rinse reports the bacteria that it took.
   claim if succeeds and result is :rinsed(_, killed) {
-    killed == (old @tank).bacteria() - @tank.bacteria()
+    killed + @tank.amount(:ammonia_eaters) + @tank.amount(:nitrite_eaters)
+      == (old @tank).amount(:ammonia_eaters) + (old @tank).amount(:nitrite_eaters)
   }
 
   // Nothing that's done by day kills a fish, or changes how it looked that morning.
