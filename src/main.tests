@@ -224,3 +224,320 @@ test "mudwhiskers look pale on the morning after their distress" with scenarios 
     expect run_command("", input: input).stdout.contains(morning)
   })
 }
+
+// Types these commands, which are split by commas, and finds each passage after the one before.
+fn expect_in_order(typed: Str, passages: [Str]) {
+  with_game(() => {
+    var rest = run_command("", input: typed.replace(", ", "\n")).stdout
+    for passage in passages {
+      expect rest.contains(passage)
+      rest = "{rest.cut_text(passage).1 else panic("it was just found")}"
+    }
+  })
+}
+
+test "a vacuuming leaves a filter slow, and a rinse in tank water clears it" with scenarios {
+  expect_in_order("feed 20, next 7, vacuum, rinse, rinse sponge, rinse tank, look, vacuum, next", [
+    """
+        vacuum          a quick tidy of the gravel and the glass
+        rinse tank|tap  wash the filter sponge, in tank water or under the tap
+        scrub           a thorough cleaning: new water, and everything like new
+      """,
+    """
+      4 days go by.
+      == Day 5 of 42 == $20, 4 strips, 120 pinches of food
+      The glass is spotless, and the gravel is thick with rotting muck. The filter
+      sponge is white. The filter is running slowly.
+          There are no fish.
+
+      You vacuum the gravel and wipe the glass.
+
+      Try rinse tank, or rinse tap.
+
+      Try rinse tank, or rinse tap.
+
+      You squeeze the sponge out in a bucket of tank water, and refill.
+
+      == Day 5 of 42 == $20, 4 strips, 120 pinches of food
+      The glass is spotless, and the gravel is grubby. The filter sponge is white.
+          There are no fish.
+
+      You vacuum the gravel and wipe the glass. The filter can wait.
+      """,
+    """
+           changed water │    1│ 3: up to 30%
+      vacuumed, SCRUBBED │    v│
+           rinsed sponge │    r│ T: tap
+                  tested │     │
+                         ├─────┤
+             filter flow │███▄█│ █ full
+      """,
+    """
+      Went out                          169.604
+        water changes            6.110
+        vacuuming              146.684
+        rinsing                 16.810
+      Still in the tank                  70.436
+        ammonia                 55.755
+        nitrite                  0.404
+        nitrate                  0.011
+        ammonia eaters           0.035
+        nitrite eaters           0.018
+        muck                     8.179
+        sludge                   6.034
+      """,
+    "- Sludge slowed the filter, so less food reached the bacteria.",
+  ])
+}
+
+test "skipping stops as the filter clogs, and a trickle takes more than one tank rinse"
+    with scenarios {
+  expect_in_order(
+    "feed 200, next, next 5, next 3, r tank, look, rinse tap, rinse tank, look, next, quit",
+    [
+      """
+        1 day goes by.
+        == Day 3 of 42 == $20, 4 strips, 0 pinches of food
+        The glass is spotless, and the gravel is thick with rotting muck. The filter
+        sponge is white. The filter is down to a trickle.
+            There are no fish.
+
+        3 days go by.
+        """,
+      """
+        You squeeze the sponge out in a bucket of tank water, and refill. The filter
+        is running slowly.
+        """,
+      """
+        You run the sponge under the tap. It smells of chlorine.
+
+        You squeeze the sponge out in a bucket of tank water, and refill.
+        """,
+      """
+             changed water │     2│ 3: up to 30%
+        vacuumed, SCRUBBED │      │
+             rinsed sponge │     T│ T: tap
+                    tested │      │
+                           ├──────┤
+               filter flow │▄▁▁▁▁█│ █ full
+        """,
+      """
+        Went out                          144.623
+          water changes           49.351
+          rinsing                 95.272
+        Still in the tank                 455.425
+          ammonia                239.749
+          nitrite                  0.050
+          ammonia eaters           0.006
+          nitrite eaters           0.006
+          muck                   204.834
+          sludge                  10.780
+        """,
+    ],
+  )
+}
+
+test "a tank rinse and a scrub can frighten a fish, and a tap rinse doesn't" with scenarios {
+  expect_in_order(
+    "buy glimmerpip, change 40, rinse tank, next, change 41, rinse tank, next, rinse tap, "
+      + "next, scrub, next",
+    [
+      """
+        You siphon off 40% of the water, and refill.
+
+        You squeeze the sponge out in a bucket of tank water, and refill.
+
+        == Day 2 of 42 == $18, 4 strips, 200 pinches of food
+        """,
+      """
+        You siphon off 41% of the water, and refill.
+
+        You squeeze the sponge out in a bucket of tank water, and refill. The fish
+        bolt for cover.
+        """,
+      """
+            Pip the glimmerpip is hiding after yesterday's upheaval, and won't eat
+              today.
+
+        You run the sponge under the tap. It smells of chlorine.
+
+        == Day 4 of 42 == $18, 4 strips, 200 pinches of food
+        """,
+      """
+            Pip the glimmerpip is begging at the glass.
+
+        Everything goes into buckets. You scour the glass, boil the gravel, and run
+        the sponge under the hot tap until it's white. The tank has never looked
+        better. The fish bolt for cover.
+        """,
+      """
+             changed water │56 +│ 3: up to 30%
+        vacuumed, SCRUBBED │   S│
+             rinsed sponge │rrT │ T: tap
+                    tested │    │
+                           ├────┤
+               filter flow │████│ █ full
+        """,
+      """
+        Went out                          0.022
+          rinsing                 0.014
+          scrubbing               0.008
+        """,
+    ],
+  )
+}
+
+// A patient game, up to bedtime on day 32. The filter will be running slowly on day 35.
+const patient_start: Text =
+  "buy 3 glimmerpips, feed, next 27, feed, next 20, change 50, feed, next 19, change 50, "
+    + "feed, next 14, feed, next 13, change 50, feed, next 8, feed, next 6, change 50, feed, "
+    + "next 5, buy 2 mudwhiskers, buy 3 plants, feed, next 4, feed, next 3, "
+    + "buy 2 emberfins, feed"
+
+test "with no rinse, fish in distress on the last morning lose the third star" with scenarios {
+  expect_in_order(
+    patient_start
+      + ", next 4, feed, next 1, buy moonveil, feed, next 7, buy food, feed, next 4, feed, next 1",
+    [
+      """
+        3 days go by.
+        == Day 35 of 42 == $11, 4 strips, 58 pinches of food
+        There's a green haze on the glass, and the gravel is grubby. The filter sponge
+        is brown and slimy. The filter is running slowly. The greenery is turning into
+        """,
+      """
+        3 days go by.
+        == Day 42 of 42 == $2, 4 strips, 157 pinches of food
+        The glass is furred with green, and the gravel is grubby. The filter sponge is
+        brown and slimy. The filter is down to a trickle. The greenery is turning into
+        """,
+      "filter flow │█████████████████████████████████▄▄▄▄▄▄▄▁▁│ █ full",
+      """
+        YOU WON 2 OF 3 STARS
+          ★ won     Every fish on your wish list has lived in the tank for a week.
+          ★ won     You kept fish for a week or more, and none died.
+          ☆ missed  Your fish could go another week on food alone, with no distress.
+        In distress on the last morning: Ash, Cinder and Opal.
+        You tell the woman at the shop. "Not bad at all," she says. "You're very
+        nearly a fishkeeper."
+        """,
+    ],
+  )
+}
+
+test "patience wins every star if a slow filter is rinsed in tank water" with scenarios {
+  expect_in_order(
+    patient_start
+      + ", next 4, rinse tank, feed, next 1, buy moonveil, feed, next 7, buy food, feed, "
+      + "next 4, rinse tank, feed, next 2",
+    [
+      """
+        2 days go by.
+        == Day 41 of 42 == $2, 4 strips, 172 pinches of food
+        The glass is furred with green, and the gravel is grubby. The filter sponge is
+        brown and slimy. The filter is running slowly. The greenery is turning into a
+        """,
+      """
+             rinsed sponge │                                  r     r │ T: tap
+                    tested │                                          │
+                           ├──────────────────────────────────────────┤
+               filter flow │█████████████████████████████████▄█████▄██│ █ full
+        """,
+      """
+        Went out                            205.139
+          water changes          157.542
+          rinsing                 34.766
+          gas from the gravel     12.831
+        Still in the tank                   939.197
+          nitrate                126.398
+          ammonia eaters          16.058
+          nitrite eaters          15.164
+          fish                   220.000
+          muck                    71.268
+          sludge                  12.900
+        """,
+      """
+        YOU WON 3 OF 3 STARS
+          ★ won     Every fish on your wish list has lived in the tank for a week.
+          ★ won     You kept fish for a week or more, and none died.
+          ★ won     Your fish could go another week on food alone, with no distress.
+        You tell the woman at the shop. "You don't keep fish," she says. "You keep
+        bacteria." She means it as praise.
+        """,
+    ],
+  )
+}
+
+test "a rinse under the tap kills fish, and the lessons say why" with scenarios {
+  expect_in_order(
+    patient_start
+      + ", next 4, rinse tap, feed, next 1, buy moonveil, change 50, feed, next 7, change 50, "
+      + "feed, next 6, change 50, buy food, feed, next 5, change 50, feed, next 4, feed, next 3, "
+      + "change 50, feed, next 2",
+    [
+      """
+             rinsed sponge │                                  T       │ T: tap
+                    tested │                                          │
+                           ├──────────────────────────────────────────┤
+               filter flow │█████████████████████████████████▄███████▄│ █ full
+        """,
+      "rinsing                 36.597",
+      """
+          - On day 35 the tap's chlorine killed 15.6 mg of bacteria. Tank water would
+            have spared most of them.
+          - Sludge slowed the filter, so less food reached the bacteria.
+          - On the night of day 38, ammonia killed Opal.
+          - On the night of day 39, ammonia killed Ash and Cinder.
+
+        YOU WON 1 OF 3 STARS
+        """,
+    ],
+  )
+}
+
+test "vacuuming in place of a rinse only puts the trouble off until the extra week" with scenarios {
+  expect_in_order(
+    patient_start
+      + ", next 3, vacuum, feed, next 1, buy moonveil, feed, next 6, buy food, feed, next 3, "
+      + "vacuum, feed, next 1",
+    [
+      """
+        You vacuum the gravel and wipe the glass.
+
+        You drop in 11 pinches. Every flake is eaten.
+        """,
+      """
+        YOU WON 2 OF 3 STARS
+          ★ won     Every fish on your wish list has lived in the tank for a week.
+          ★ won     You kept fish for a week or more, and none died.
+          ☆ missed  Your fish could go another week on food alone, with no distress.
+        On food alone, Ash would suffer from ammonia after 3 nights.
+        You tell the woman at the shop. "Not bad at all," she says. "You're very
+        nearly a fishkeeper."
+        """,
+    ],
+  )
+}
+
+test "a hungry fish that hides on the last morning would starve in the extra week" with scenarios {
+  expect_in_order(
+    "next 7, next 7, next 7, next 7, next 4, buy glimmerpip, feed, next 3, feed, next 2, "
+      + "next 4, change 60, next",
+    [
+      """
+        You siphon off 60% of the water, and refill. The fish bolt for cover.
+
+        The holidays are over.
+        """,
+      """
+        YOU WON 1 OF 3 STARS
+          ☆ missed  Every fish on your wish list has lived in the tank for a week.
+          ★ won     You kept fish for a week or more, and none died.
+          ☆ missed  Your fish could go another week on food alone, with no distress.
+        On food alone, Pip would suffer from hunger after 1 night.
+        You tell the woman at the shop. "It's a start," she says. "Next time, let the
+        filter set the pace."
+        """,
+    ],
+  )
+}

@@ -27,3 +27,12 @@ expect_text 'changed water │+│'
 # A very long line is one unknown command.
 head -c 20000000 /dev/zero | tr '\0' a | "$PROGRAM" > out
 expect_text "I don't know that one."
+
+# Rinses are free too, and a finished game is played on for a week.
+{
+  printf 'next 7\nnext 7\nnext 7\nnext 7\nnext 7\nbuy 5 glimmerpips\nfeed\n'
+  yes "$(printf 'rinse tank\nrinse tap')" | head -n 500000
+  yes "$(printf 'feed\nnext')" | head -n 14
+} | timeout 30 "$PROGRAM" > out
+expect_text 'T      │ T: tap'
+expect_text 'OF 3 STARS'
