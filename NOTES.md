@@ -1,6 +1,9 @@
 # Notes
 
 ## Open questions
+- Should every star now need a rinse? With the ticket's numbers, ordinary patient play does need one.
+  But a player who changes water and skips some of the later meals can still win all three with no
+  rinse, vacuum or scrub. Here the numbers are as the ticket gives them.
 - Should the shop's starter be reworded? It's sold as "brown sludge", and poured "into your nice clean
   filter" even when that's clogged. It adds only bacteria, and none of the sludge that slows the flow.
   Here its words are as they were.
