@@ -1,12 +1,10 @@
 # Notes
 
 ## Open questions
-- Should every star now need a rinse? With the ticket's numbers, ordinary patient play does need one.
-  But a player who changes water and skips some of the later meals can still win all three with no
-  rinse, vacuum or scrub. Here the numbers are as the ticket gives them.
-- Should the shop's starter be reworded? It's sold as "brown sludge", and poured "into your nice clean
-  filter" even when that's clogged. It adds only bacteria, and none of the sludge that slows the flow.
-  Here its words are as they were.
+- May `undo` say more than the ticket's sentence when it slows the filter? Taking back a rinse or a scrub
+  puts the sludge back, and silence about that would break rule 9. So just when an undo lowers the
+  flow, it adds the usual words, as in "You take back the rinse. The filter is running slowly." That
+  includes a tap rinse and a scrub, whose replies count as showing a full flow.
 
 ## Rules that must always hold
 1. Nitrogen never appears or vanishes. What's in my tank is what the record says came in, less what
@@ -24,6 +22,9 @@
    morning is never shown, so hiding then goes unmentioned.
 9. The filter never works worse in a night than I was last shown, however many days I skip.
 10. A rinse in tank water never costs more than a twentieth of either colony.
+11. After an undo, the game goes on exactly as it would have from just before the command that I took
+    back, except that I can't undo a second step.
+12. Undoing never gets me anything for free: not Dad's money, a purchase or a strip's reading.
 
 ## Other rules
 - A turn is a day, and a day holds any number of actions. The game lasts 42 days, and the chart comes
@@ -31,6 +32,11 @@
 - Nothing is random, and nothing is saved. The end of input counts as `quit`.
 - Blank lines are ignored, and capitals don't matter. Commands can be cut to their first letter,
   apart from `scrub` and `quit`. A count is from 1 to 999, and a water change from 1% to 100%.
+- `undo` takes back the last thing done today, unless that was a test or an undo. A command that changes
+  nothing isn't a thing done: `look`, `shop`, `help`, a refused or unknown command, or a plain `feed`
+  that no fish wants. `feed 3` always counts, and so does cleaning a tank that's already clean.
+- What's taken back is left out of the ration for `next N`, the chart, the accounts and the lessons. A
+  fish's name is free again, and so is Dad's offer.
 - The game starts with 4 strips and 200 pinches of food. $5 arrives on days 8, 15, 22, 29 and 36.
 - `next N` stops early for pocket money, a death, a fish that's in distress, starving or hiding,
   too little food, or a flow that's lower than at bedtime.
@@ -53,8 +59,8 @@
   vacuum leaves. Amounts round down to a microgram.
 - The flow is 100% under 20 mg of sludge, 50% from 20 mg and 10% from 40 mg. The flow at bedtime is the
   part of each colony that feeds that night, but the whole colony dies back.
-- A flow under 100% is told after the sponge's colour, and after `rinse tank`. `vacuum` only says "The
-  filter can wait." at 100%.
+- A flow under 100% is told after the sponge's colour, after `rinse tank`, and after an undo that lowers
+  it. `vacuum` only says "The filter can wait." at 100%.
 - Rinsing is free. `rinse tank` is a 10% water change for every purpose, and takes 75% of the sludge
   and 5% of each colony. `rinse tap` changes no water, and takes all of the sludge and 90% of each
   colony. Any other rinse does nothing. The accounts put a rinse's bucket under water changes.
@@ -70,6 +76,7 @@
   go another week on food alone. In that extra week the food is free, and the filter goes on
   clogging. A distressed, dying, starving or newly dead fish loses that star, on the last morning or any
   of the seven after it.
+- No star needs a rinse: light feeding and water changes are fair ways to keep a tank.
 - The last morning is the one after day 42's night. A fish counts if it has spent 7 nights in the tank
   and isn't starving on that morning, and no star is won without such a fish.
 - After the stars, the verdict names every fish that's starving on the last morning, and then every one
