@@ -50,7 +50,7 @@ table about_fish(species: Species) -> Str {
 fn about_supply(supply: Supply) -> Text {
   match supply {
     :plant => "feeds on nitrate"
-    :starter => "a squeeze of brown sludge from the shop's oldest filter"
+    :starter => "a squeeze of live bacteria from the shop's oldest filter"
     :strips => "a pack of {shop.strips_per_pack}, for ammonia, nitrite and nitrate"
     :food => "a tub of {shop.pinches_per_tub} pinches"
   }

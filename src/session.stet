@@ -133,7 +133,7 @@ fn describe_purchase(item: Item, count: Count, game: Game) -> Text {
       "You carry {listed(names)} home in a plastic bag, very carefully."
     }
     :supply(:plant) => "You push {count.with_noun("plant", "plants")} into the gravel."
-    :supply(:starter) => "You pour the sludge into your nice clean filter."
+    :supply(:starter) => "You pour the starter into the filter."
     :supply(:strips) => "That makes {game.strips} strips."
     :supply(:food) => "That makes {game.pinches} pinches of food."
   }

@@ -53,6 +53,14 @@ test "the shop charges the price that it lists" {
   expect one_line(session.reply("buy {item}")).ends_with("You have ${20 - dollars} left.")
 }
 
+test "the starter is sold as bacteria, and not as sludge" {
+  var session = Session.new()
+  expect session.reply("shop")
+    .contains("a squeeze of live bacteria from the shop's oldest filter\n")
+  expect session.reply("buy starter")
+    == "You pour the starter into the filter. You have $14 left.\n"
+}
+
 test "a line that's refused, or only asks to see something, changes nothing" {
   var session = Session.new()
   for line in ["test", "test", "test", "test", "buy moonveil", "feed 200"] {
