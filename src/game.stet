@@ -1,10 +1,10 @@
 // The state of a game, what the player can do in a day, and what the night brings.
-part effects
+part checkpoint, effects
 
 import ./cycle
 import ./fish { Fish, Loss, Species, disturb, is_clean, share_food, sleep_all }
 import ./shop { Item }
-import ./tank { Flow, Micrograms, Percent, Pool, Tank, Water, WayIn, WayOut }
+import ./tank { Flow, Mark, Micrograms, Percent, Pool, Tank, Water, WayIn, WayOut }
 
 pub const last_day = 42
 pub const weekly_dollars = 5

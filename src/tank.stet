@@ -64,8 +64,8 @@ spec fn gain(entry: Entry) -> Int {
 pub type Tank { pub readonly pools: [Micrograms; 11], pub readonly record: List<Entry> }
   // The tank holds exactly what the record says came in, less what it says went out.
   claim @pools.sum() == @record.sum(entry => gain(entry))
-  // The record is only ever added to.
-  claim every method {
+  // The record is only ever added to, unless the whole tank goes back to how it was.
+  claim every method except [rewind] {
     @record.size >= (old @record).size and @record[..(old @record).size] == old @record
   }
 
@@ -169,4 +169,22 @@ pub fn Tank.change_water(edit self, percent: Percent) {
   @remove_part(:water_change, :ammonia, percent)
   @remove_part(:water_change, :nitrite, percent)
   @remove_part(:water_change, :nitrate, percent)
+}
+
+// Enough to put a tank back as it was. The record can be very long, so only its size is kept.
+pub type Mark { pools: [Micrograms; 11], entries: Size }
+
+pub fn Tank.mark(self) -> Mark { Mark { pools: @pools, entries: @record.size } }
+
+// The record begins with all of the earlier tank's.
+pub spec fn Tank.follows(self, earlier: Tank) -> Bool {
+  @record.size >= earlier.record.size and @record[..earlier.record.size] == earlier.record
+}
+
+pub fn Tank.rewind(edit self, mark: Mark, earlier: ProofOnly<Tank>) {
+  proved require mark == earlier.mark() and @follows(earlier)
+  claim identical(self, earlier)
+
+  @pools = mark.pools
+  @record.truncate(mark.entries)
 }
