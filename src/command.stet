@@ -4,7 +4,7 @@ import ./game { Action, Count }
 import ./shop { Item, Supply }
 import ./tank { Percent }
 
-pub type Command = act(Action) | feed_enough | next(days: Count) | look | shop | help | quit
+pub type Command = act(Action) | feed_enough | undo | next(days: Count) | look | shop | help | quit
 
 pub table Mistake | advice: Str {
   unknown_command | "I don't know that one. Type help for the commands."
@@ -61,6 +61,7 @@ pub fn parse(line: Str) -> Command {
     ["rinse" | "r", "tap"] => :act(:rinse(:tap))
     ["rinse" | "r", ..] => fail Mistake.bad_rinse
     ["scrub"] => :act(:scrub)
+    ["undo" | "u"] => :undo
     ["next" | "n"] => :next(1)
     ["next" | "n", days] => :next(parse_count(days) else fail Mistake.bad_days)
     ["next" | "n", ..] => fail Mistake.bad_days

@@ -8,7 +8,12 @@ expect parse("vacuum") == :act(:vacuum)
 expect parse("scrub") == :act(:scrub)
 expect parse("rinse tank") == :act(:rinse(:tank))
 expect parse("Rinse TAP") == :act(:rinse(:tap))
+expect parse("undo") == :undo
 expect parse("dance") fails :unknown_command
+
+test "undo takes no more words" {
+  expect parse(each("undo 2", "undo feed", "u u")) fails :unknown_command
+}
 
 test "a water change can be written in several ways" {
   expect parse(each("change 40", "change 40%", "change water 40", "c 40"))
@@ -49,6 +54,7 @@ test "a command can be cut to its first letter, apart from scrub and quit" {
     ("vacuum", ""),
     ("rinse", " tank"),
     ("rinse", " tap"),
+    ("undo", ""),
     ("look", ""),
     ("shop", ""),
     ("help", ""),

@@ -34,6 +34,7 @@ pub fn help() -> Text {
       scrub           a thorough cleaning: new water, and everything like new
       shop            see what's for sale, and your wish list
       buy [N] THING   such as: buy 2 glimmerpips
+      undo            take back the last thing you did today
       next [N]        go to bed; with N, feed as you did today for up to N days
       look, help, quit
 

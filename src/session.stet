@@ -1,13 +1,20 @@
 // Carries out the player's commands, and says what came of each.
 import ./command { Command }
-import ./game { Action, Count, Game, Outcome, Refusal, offer_dollars, weekly_dollars }
+import ./game { Action, Checkpoint, Count, Game, Outcome, Refusal, offer_dollars, weekly_dollars }
 import ./pages
 import ./prose { listed, paragraph }
 import ./scene
 import ./shop { Item }
 import ./tank { Level, Water }
 
-pub type Session { pub readonly game: Game = Game.new(), has_quit: Bool = false }
+// Something that can be taken back: what it's called, and how things stood just before it.
+type Step { name: Text, before: Checkpoint }
+
+pub type Session {
+  pub readonly game: Game = Game.new(),
+  last_step: Step? = none,
+  has_quit: Bool = false,
+}
 
 pub fn Session.new() -> Session { Session {} }
 
@@ -21,6 +28,7 @@ pub fn Session.reply(edit self, line: Str) -> Text {
   match typed {
     :act(action) => @act(action)
     :feed_enough => @feed_enough()
+    :undo => @undo()
     :next(days) => @pass_days(days)
     :look => scene.describe(@game)
     :shop => pages.catalogue(@game)
@@ -32,8 +40,22 @@ pub fn Session.reply(edit self, line: Str) -> Text {
   }
 }
 
+// What an action is called when it's taken back, or none if it can't be.
+table step_name(action: Action) -> Text? {
+  :feed(_)         => "feeding"
+  :change_water(_) => "water change"
+  :buy(_, _)       => "purchase"
+  :use_strip       => none
+  :vacuum          => "vacuuming"
+  :rinse(_)        => "rinse"
+  :scrub           => "scrub"
+}
+
 fn Session.act(edit self, action: Action) -> Text {
+  before = @game.checkpoint()
   outcome = @game.act(action) catch refusal { return paragraph(explain(refusal, @game)) }
+  @last_step = if step_name(action) is some(name) { Step { name, before } } else { none }
+
   match outcome {
     :fed(eaten, wasted) => paragraph(describe_meal(eaten, wasted, @game))
     :changed_water(percent) =>
@@ -60,7 +82,15 @@ fn Session.feed_enough(edit self) -> Text {
   @act(:feed(min(@game.appetite(), @game.pinches)))
 }
 
+fn Session.undo(edit self) -> Text {
+  step = @last_step.take()
+    else return "You can only take back one step, on the same day, and never a test.\n"
+  @game.rewind(step.before)
+  paragraph("You take back the {step.name}.")
+}
+
 fn Session.pass_days(edit self, days: Count) -> Text {
+  @last_step = none
   first_day = @game.day()
   losses = @game.pass_days(days)
   passed = @game.day() - first_day

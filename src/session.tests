@@ -436,3 +436,94 @@ test "a fortnight of fright, hunger and bad water always comes to the same end" 
   expect game.diary[14].losses.map(loss => loss.name) == ["Barnaby"]
   expect game.school.size == 3 and game.school.all(fish => fish.belly() is :starving)
 }
+
+const no_undo: Text = "You can only take back one step, on the same day, and never a test.\n"
+
+// Types these commands, which are split by commas.
+fn after_typing(typed: Str) -> Session {
+  var session = Session.new()
+  for line in typed.split_text(", ") { _ = session.reply(line) }
+  session
+}
+
+test "each kind of step is taken back by its name, and the one before it stays" {
+  (line, name) = each(
+    ("feed", "feeding"),
+    ("feed 30", "feeding"),
+    ("change 80", "water change"),
+    ("vacuum", "vacuuming"),
+    ("rinse tank", "rinse"),
+    ("rinse tap", "rinse"),
+    ("scrub", "scrub"),
+    ("buy 2 glimmerpips", "purchase"),
+    ("buy plant", "purchase"),
+    ("buy starter", "purchase"),
+    ("buy strips", "purchase"),
+    ("buy food", "purchase"),
+  )
+
+  var session = after_typing("feed 9, next, next 7, next 7, next 7, next 7, buy glimmerpip")
+  before = copy session.game
+  expect before.is_offer_open()
+  reply = session.reply(line)
+  expect session.reply("undo") == "You take back the {name}.\n" and session.game == before
+  expect session.reply("undo") == no_undo and session.game == before
+  expect session.reply(line) == reply
+}
+
+test "nothing is taken back at the start of a day, or after a test" {
+  var session = after_typing(
+    each("look", "feed 3, next", "feed 3, next 3", "test", "buy strips, test", "feed 3, test, look")
+  )
+
+  before = copy session.game
+  expect session.reply("undo") == no_undo and session.game == before
+}
+
+test "a command that changes nothing isn't the last thing done" {
+  var session = after_typing("test, test, test, test, feed 200, {each("look", "buy moonveil")}")
+  before = copy session.game
+  _ = session.reply("vacuum")
+  _ = session.reply(
+    each("look", "shop", "help", "test", "feed", "feed 1", "buy 9 plants", "next 0", "u 2", "dance")
+  )
+
+  expect session.reply("undo") == "You take back the vacuuming.\n" and session.game == before
+}
+
+// A line, or one of the commands that those leave out.
+type Move = line(Line) | buy(Item) | vacuum | use_strip | look | undo
+
+fn Move.text(self) -> Text {
+  match self {
+    :line(line) => line.text
+    :buy(:fish(species)) => "buy {species.name}"
+    :buy(:supply(supply)) => "buy {supply.name}"
+    :vacuum => "vacuum"
+    :use_strip => "test"
+    :look => "look"
+    :undo => "undo"
+  }
+}
+
+// The model is never told to undo. It goes back by keeping a copy of its whole session.
+test "a game with undos goes as if the steps taken back were never typed" (moves: List<Move>) {
+  var session = after_typing(each("look", "next 7, next 7, next 7, next 7"))
+  var model = copy session, earlier: Session? = none
+  for move in moves {
+    if session.is_over() { break }
+    reply = session.reply(move.text())
+    if move is :undo {
+      expect (reply == no_undo) == (earlier is none)
+      if earlier.take() is some(restored) { model = restored }
+    } else {
+      before = copy model
+      expect reply == model.reply(move.text())
+      if model.game != before.game {
+        earlier = if move is :use_strip | :line(:next | :skip) { none } else { before }
+      }
+    }
+
+    expect session.game == model.game
+  }
+}
