@@ -85,8 +85,13 @@ fn Session.feed_enough(edit self) -> Text {
 fn Session.undo(edit self) -> Text {
   step = @last_step.take()
     else return "You can only take back one step, on the same day, and never a test.\n"
+  shown = @game.tank.flow()
   @game.rewind(step.before)
-  paragraph("You take back the {step.name}.")
+
+  // The sludge may be back, and a night mustn't begin with a worse flow than was last shown.
+  flow = @game.tank.flow()
+  warning = if flow.percent < shown.percent { scene.flow_note(flow) } else { "" }
+  paragraph("You take back the {step.name}.{warning}")
 }
 
 fn Session.pass_days(edit self, days: Count) -> Text {

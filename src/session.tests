@@ -266,6 +266,7 @@ table Line     | text: Str {
   tank_rinse   | "rinse tank"
   tap_rinse    | "rinse tap"
   scrub        | "scrub"
+  undo         | "undo"
   next         | "next"
   skip         | "next 9"
 }
@@ -419,6 +420,7 @@ test "no night begins with any other flow than was last shown, however many days
 
     if line.starts_with("next") { expect played == session.game }
     if ["next", "rinse", "scrub"].any(word => line.starts_with(word)) { shown = flow_told(reply) }
+    if line == "undo" and flow_told(reply) < 100 { shown = flow_told(reply) }
   }
 }
 
@@ -491,8 +493,28 @@ test "a command that changes nothing isn't the last thing done" {
   expect session.reply("undo") == "You take back the vacuuming.\n" and session.game == before
 }
 
+test "an undo tells the flow just if it lowers it" {
+  (pinches, line, said) = each(
+    (150, "rinse tank", "rinse."),
+    (155, "rinse tank", "rinse. The filter is running slowly."),
+    (155, "rinse tap", "rinse. The filter is running slowly."),
+    (310, "scrub", "scrub. The filter is down to a trickle."),
+    (999, "rinse tank", "rinse. The filter is down to a trickle."),
+    (155, "vacuum", "vacuuming."),
+    (310, "feed 1", "feeding."),
+  )
+
+  var session = after_typing("buy 4 food, feed {pinches}, next, {line}")
+  expect session.reply("undo") == "You take back the {said}\n"
+}
+
+test "taking back a rinse that left the filter at a trickle says nothing of the flow" {
+  var session = after_typing("buy 9 food, feed 999, feed 999, next, next, rinse tank")
+  expect session.reply("undo") == "You take back the rinse.\n"
+}
+
 // A line, or one of the commands that those leave out.
-type Move = line(Line) | buy(Item) | vacuum | use_strip | look | undo
+type Move = line(Line) | buy(Item) | vacuum | use_strip | look
 
 fn Move.text(self) -> Text {
   match self {
@@ -502,7 +524,6 @@ fn Move.text(self) -> Text {
     :vacuum => "vacuum"
     :use_strip => "test"
     :look => "look"
-    :undo => "undo"
   }
 }
 
@@ -513,7 +534,7 @@ test "a game with undos goes as if the steps taken back were never typed" (moves
   for move in moves {
     if session.is_over() { break }
     reply = session.reply(move.text())
-    if move is :undo {
+    if move is :line(:undo) {
       expect (reply == no_undo) == (earlier is none)
       if earlier.take() is some(restored) { model = restored }
     } else {
