@@ -36,3 +36,8 @@ expect_text "I don't know that one."
 } | timeout 30 "$PROGRAM" > out
 expect_text 'T      │ T: tap'
 expect_text 'OF 3 STARS'
+
+# However long the day has been, an action and its undo take no longer.
+yes "$(printf 'change 1\nscrub\nundo')" | head -n 600000 | timeout 30 "$PROGRAM" > out
+expect_text 'changed water │+│'
+expect_text 'vacuumed, SCRUBBED │ │'
