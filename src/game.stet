@@ -194,6 +194,9 @@ pub fn Game.act(edit self, action: Action) -> Outcome {
   claim if succeeds { @today == old @today + [result] }
   claim @diary == old @diary
 
+  // The tank's record is only added to, so a checkpoint from before the action can take it back.
+  claim @tank.follows(old @tank)
+
   // A strip reads the water as it is at that moment.
   claim if succeeds and action is :use_strip { result == :tested(old @tank.water()) }
 

@@ -15,6 +15,13 @@ pub type Session {
   last_step: Step? = none,
   has_quit: Bool = false,
 }
+  // Just one thing has been done since the game that an undo would bring back. No night has passed,
+  // and no strip has been read.
+  claim if @last_step is some(step) {
+    @game.follows(step.before.game)
+      and @game.today.size == step.before.game.today.size + 1
+      and @game.today.last() is not some(:tested(_))
+  }
 
 pub fn Session.new() -> Session { Session {} }
 
@@ -25,6 +32,33 @@ pub fn Session.opening(self) -> Text { "{pages.welcome()}\n{scene.describe(@game
 // Every line of the reply ends with a newline.
 pub fn Session.reply(edit self, line: Str) -> Text {
   typed = command.parse(line) catch mistake { return paragraph(mistake.advice) }
+  @carry_out(typed)
+}
+
+fn Session.carry_out(edit self, typed: Command) -> Text {
+  // After any action but a test, an undo can bring back the game from just before it. A command
+  // that changes nothing in the game leaves the last step as it was.
+  claim match typed {
+    :undo | :quit => true
+    :look | :shop | :help => identical(self, old self)
+    _ if identical(@game, old @game) => identical(self, old self)
+    :act(:use_strip) | :next(_) => @last_step is none
+    :act(_) | :feed_enough => @last_step is some(step) and identical(step.before.game, old @game)
+  }
+
+  // An undo brings back all of that game, and leaves no second step. With no step, it does nothing.
+  claim if typed is :undo {
+    @last_step is none and @has_quit == old @has_quit and match old @last_step {
+      some(step) => identical(@game, step.before.game)
+      none => identical(@game, old @game)
+    }
+  }
+
+  // No undo takes back a night, or a strip that has been read.
+  claim if typed is :undo {
+    @game.diary == (old @game).diary and strips_read(@game.today) == strips_read((old @game).today)
+  }
+
   match typed {
     :act(action) => @act(action)
     :feed_enough => @feed_enough()
@@ -39,6 +73,8 @@ pub fn Session.reply(edit self, line: Str) -> Text {
     }
   }
 }
+
+spec fn strips_read(outcomes: [Outcome]) -> Int { outcomes.count(outcome => outcome is :tested(_)) }
 
 // What an action is called when it's taken back, or none if it can't be.
 table step_name(action: Action) -> Text? {
