@@ -41,3 +41,45 @@ separated by commas.
    food alone, Pip would suffer from hunger after 1 night", with no word that Pip would refuse the food.
 6. **`undo` can say more than the ticket's sentence.** `feed 100, next, next, rinse tank, undo` gives "You
    take back the rinse. The filter is running slowly." This is the open question in NOTES.md. I'd keep it.
+
+## 2027-01-07, at 5b6c077 (a second look)
+**No bug found.** But rule 7 in NOTES.md promises more than the game gives: see the first point below.
+
+### What I tried
+The review above covered undo, the accounts and the stars, so I looked at the rest of the screen.
+- 3,000 drawn games, with no model, checking the ending against what each morning had shown. The chart's
+  marks for actions, flow, trouble and deaths agreed, and so did the lessons' days, deaths and food given.
+  Its "harmful" marks agreed with 21,000 strips, and with how emberfins and moonveils looked. The heights
+  of the chemistry's bars were only checked to be tallest on the peak's day.
+- In those games, all 7,260 deaths came after a warning on the screen, the shop's advice came just when a
+  fish was close to death, no name was used twice, and no line was over 80 columns.
+- 276 variations on the two patient ways of playing, each rinsing in tank water whenever the filter was
+  shown slow. 159 won every star, and 109 won two. The other 8 spent their food money on a fourth plant.
+- A terminal left idle for over five minutes, stopped and resumed; a closed input; a full output disk; a
+  byte-order mark, no-break spaces and wide digits; and 80,000 `look`s between as many water changes.
+
+### For the owner to decide
+Each of these follows a ticket or the shop's list, so I don't call it a bug.
+
+1. **Patience and rinsing don't always win every star,** though rule 7 says that they do.
+   - `feed 4` on days 1 to 29, and `change 100` on day 29.
+   - Buy 3 glimmerpips, 2 mudwhiskers, 3 plants and food on day 30, 2 emberfins on day 34, and the
+     moonveil on day 36. From day 30, `feed` last thing each day.
+   - `rinse tank` on each morning that shows a slow filter: days 12, 17, 22, 27, 32 and 38.
+
+   No fish is ever in distress. On day 42 the flow is full, and a strip shows no ammonia or nitrite. Yet
+   the game gives two stars: "On food alone, Ash would suffer from ammonia after 6 nights." One more
+   `rinse tank` on day 42, of a filter that isn't slow, wins the third. This is the tests' own fishless
+   plan, with the emberfins bought two days later. The filter's ticket asked for clogging in the extra
+   week, and tied its promise to one case. So either narrow rule 7, or have the game hint at a last rinse.
+2. **Changing "all of the water" in parts can kill, and the chart doesn't show why.** After `buy moonveil,
+   buy 2 emberfins, feed, next, feed, next, feed, next, change 50, change 50, vacuum, next`, Opal is dead.
+   With `change 100` she lives. Two halves leave a quarter of the poison, as they should, but the fish
+   bolt and the chart marks `+` in both games. The advice could name `change 100`.
+3. **The lessons blame sludge that never cost the bacteria anything.** In the game of point 1, each rinse
+   restores the flow before bedtime, so no night is slow. It's still told "Sludge slowed the filter, so
+   less food reached the bacteria", even when it wins all three stars.
+4. **`buy 4 strips` buys 16, for $8.** The count is of packs, though the top line counts single strips.
+   The reply gives the new total, and `undo` takes it back, but only if nothing else is done first.
+5. **A rounded peak can seem to contradict the marks under it.** `feed 51, next` charts ammonia at "peak
+   0.5", and leaves "0.5 or more" unmarked, since the level is just under. About 1 drawn game in 30 did so.
