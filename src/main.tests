@@ -822,3 +822,22 @@ test "a slip that's taken back changes nothing in the chart, the accounts or the
     expect reviews[1] == reviews[0] and reviews[2] != reviews[0]
   })
 }
+
+test "the shop names the water change that saves a moonveil, which two halves don't"
+    with scenarios {
+  (change, morning) = each(
+    ("change 100", "Opal the moonveil is hiding after yesterday's upheaval"),
+    ("change 50, change 50", "x Opal the moonveil died in the night."),
+  )
+
+  expect_in_order(
+    "buy moonveil, buy 2 emberfins, feed, next, feed, next, feed, next, {change}, vacuum, next",
+    [
+      """
+        You ring the shop. "No food today, since it turns into ammonia. Change all of
+        the water at once, with change 100, and vacuum until the gravel is clean."
+        """,
+      morning,
+    ],
+  )
+}
