@@ -343,10 +343,18 @@ test "the shop's advice follows the fish, once, just when one is shown close to 
   }
 }
 
+// The water change that a screen spells out. If there's none, a player who's wary of scaring the
+// fish makes up "all of the water" from two halves.
+fn changes_told(screen: Str) -> List<Text> {
+  (_, some(rest)) = screen.cut_text(" with change ") else return ["change 50", "change 50"]
+  ["change {rest.cut(',').0}"]
+}
+
 // The player goes by the screen alone. Returns what the next morning says.
 fn do_as_the_shop_says(take session: Session, bedtime: Str) -> Text {
-  is_told_to_rinse = one_line(session.reply("look")).contains("Rinse that sponge too")
-  _ = session.reply("change 100")
+  screen = one_line(session.reply("look"))
+  is_told_to_rinse = screen.contains("Rinse that sponge too")
+  for line in changes_told(screen) { _ = session.reply(line) }
   while not one_line(session.reply("look")).contains(", and the gravel is clean. The filter") {
     _ = session.reply("vacuum")
   }
