@@ -12,7 +12,7 @@
 2. When I change part of the water, that same part of the ammonia, the nitrite and the nitrate goes,
    and nothing else does.
 3. Bad water never kills a fish unless I was shown its distress and had a turn to act.
-4. That turn is enough. If I do as the shop says (all new water, and clean gravel), and have given no
+4. That turn is enough. If I do as the shop says (`change 100`, and clean gravel), and have given no
    food that day, the water kills no fish that night.
 5. I never spend money, food or strips that I don't have, and a refused command costs me nothing.
 6. The bacteria grow slowly, and only on what they eat.
@@ -42,9 +42,9 @@
   too little food, or a flow that's lower than at bedtime.
 - Fish are judged on the water at the end of each night, and show the effect all the next day.
 - Whenever a fish is shown close to death, the shop's advice follows the fish: no food, change all of
-  the water, and vacuum until the gravel is clean. While the flow is under 100%, it also says to rinse
-  the sponge in tank water. If any fish is starving, it adds that such a fish may not survive the fast.
-  Feeding is still allowed.
+  the water at once with `change 100`, and vacuum until the gravel is clean. While the flow is under
+  100%, it also says to rinse the sponge in tank water. If any fish is starving, it adds that such a
+  fish may not survive the fast. Feeding is still allowed.
 - A fish is poisoned faster the worse the water is, and mends in clean water.
 - An unfed fish begs after 2 nights, is starving after 6, and dies on the 10th. The hungriest eat
   first, and equally hungry fish take turns. Two thirds of a full ration is enough to live on.

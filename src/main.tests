@@ -97,7 +97,7 @@ test "the shop says how to save dying fish, and that saves them" with scenarios 
         ! Ash, Cinder, Flint, Scorch and Tinder the emberfins are lying on the
             gravel with raw red gills, close to death.
       You ring the shop. "No food today, since it turns into ammonia. Change all of
-      the water, and vacuum until the gravel is clean."
+      the water at once, with change 100, and vacuum until the gravel is clean."
 
 
       """
@@ -120,8 +120,9 @@ test "a starving or dying fish that's hiding is said not to eat" with scenarios 
         ! Opal the moonveil is lying on the gravel with raw red gills, close to
             death, and starving, and won't eat after yesterday's upheaval.
       You ring the shop. "No food today, since it turns into ammonia. Change all of
-      the water, and vacuum until the gravel is clean. Rinse that sponge too, in
-      tank water." But a starving fish may not survive the fast.
+      the water at once, with change 100, and vacuum until the gravel is clean.
+      Rinse that sponge too, in tank water." But a starving fish may not survive the
+      fast.
 
       WHAT YOU COULDN'T SEE
       """

@@ -78,8 +78,8 @@ fn advice(school: [Fish], flow: Flow) -> Text {
   is_any_starving = school.any(fish => fish.belly() is :starving)
   rinse = if flow is :full { "" } else { " Rinse that sponge too, in tank water." }
   paragraph(
-    "You ring the shop. \"No food today, since it turns into ammonia. Change all of the water, "
-      + "and vacuum until the gravel is clean.{rinse}\""
+    "You ring the shop. \"No food today, since it turns into ammonia. Change all of the water "
+      + "at once, with change 100, and vacuum until the gravel is clean.{rinse}\""
       + if is_any_starving { " But a starving fish may not survive the fast." } else { "" }
   )
 }

@@ -330,8 +330,8 @@ test "the shop's advice follows the fish, once, just when one is shown close to 
       expect said.count("You ring") == if said.contains("close to death") { 1 } else { 0 }
       (_, some(advice)) = screen.cut_text("\nYou ring the shop. ") else continue
       expect one_line(advice)
-        == "\"No food today, since it turns into ammonia. Change all of the water, and vacuum "
-          + "until the gravel is clean."
+        == "\"No food today, since it turns into ammonia. Change all of the water at once, with "
+          + "change 100, and vacuum until the gravel is clean."
           + (if flow_told(screen) < 100 { " Rinse that sponge too, in tank water." } else { "" })
           + "\""
           + if said.contains(", and starving") {
