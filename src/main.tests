@@ -842,3 +842,37 @@ test "the shop names the water change that saves a moonveil, which two halves do
     ],
   )
 }
+
+test "the empty ration of a day when the fish hid isn't repeated" with scenarios {
+  expect_in_order("buy 3 glimmerpips, change 60, feed, next, feed, next 7, feed, next 3", [
+    """
+      No fish wants food now. To drop some in anyway, say how much, as in feed 2.
+
+      1 day goes by.
+      == Day 3 of 42 == $14, 4 strips, 197 pinches of food
+      """,
+    """
+      3 days go by.
+      == Day 6 of 42 == $14, 4 strips, 188 pinches of food
+      The glass is spotless, and the gravel is clean. The filter sponge is white.
+          Pip, Dot and Fizz the glimmerpips are riding the filter's current, over
+            and over.
+      """,
+  ])
+}
+
+test "no day is skipped while one fish hides, though another has eaten" with scenarios {
+  expect_in_order(
+    "buy moonveil, change 60, next, buy glimmerpip, feed, next 4, feed, next 2, feed, next 2",
+    [
+      """
+        You drop in 1 pinch. Every flake is eaten.
+
+        1 day goes by.
+        == Day 3 of 42 == $6, 4 strips, 199 pinches of food
+        """,
+      "1 day goes by.\n== Day 4 of 42 == $6, 4 strips, 194 pinches of food\n",
+      "1 day goes by.\n== Day 5 of 42 == $6, 4 strips, 189 pinches of food\n",
+    ],
+  )
+}
