@@ -495,6 +495,11 @@ pub fn Game.pass_days(edit self, days: Count) -> List<Loss> {
     every fish in skipped.school { not fish.is_hiding }
   }
 
+  // A ration that was given while a fish hid is never repeated.
+  claim if (old @school).any(fish => fish.is_hiding) {
+    @day() == (old self).day() + 1 and @pinches == old @pinches
+  }
+
   // However many days are skipped, every night begins with the flow that there was when they began.
   claim before Game.end_day(bedtime) { bedtime.tank.flow() == (old @tank).flow() }
 

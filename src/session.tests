@@ -395,6 +395,25 @@ test "each morning when a fish hides is shown, however many days were asked for"
   }
 }
 
+test "after a plain feed, every fish eats its fill on each day that's skipped" (lines: List<Line>) {
+  var session = after_typing(each("look", "buy glimmerpip, scrub", "buy moonveil, change 60, next"))
+  for line in script(lines) {
+    if session.is_over() { break }
+    var skipper = copy session
+    _ = skipper.reply("feed")
+    has_food = skipper.game.pinches > 0
+    _ = skipper.reply("next 9")
+
+    appetite = session.game.school.sum(fish => fish.species.appetite)
+    for skipped in skipper.game.diary[session.game.day()..] {
+      eaten = skipped.outcomes.sum(outcome => if outcome is :fed(pinches, _) { pinches } else { 0 })
+      expect eaten == appetite or not has_food
+    }
+
+    _ = session.reply(line)
+  }
+}
+
 // The flow, as a percentage, that a player would read from this reply.
 fn flow_told(reply: Str) -> Int {
   said = one_line(reply)
