@@ -25,6 +25,7 @@
 11. After an undo, the game goes on exactly as it would have from just before the command that I took
     back, except that I can't undo a second step.
 12. Undoing never gets me anything for free: not Dad's money, a purchase or a strip's reading.
+13. A ration given while a fish was hiding is never repeated on a skipped day.
 
 ## Other rules
 - A turn is a day, and a day holds any number of actions. The game lasts 42 days, and the chart comes
@@ -39,7 +40,8 @@
   fish's name is free again, and so is Dad's offer.
 - The game starts with 4 strips and 200 pinches of food. $5 arrives on days 8, 15, 22, 29 and 36.
 - `next N` stops early for pocket money, a death, a fish that's in distress, starving or hiding,
-  too little food, or a flow that's lower than at bedtime.
+  too little food, or a flow that's lower than at bedtime. On a day when any fish is hiding, it passes
+  just one night, even if other fish have eaten. Any other day's ration is repeated, even if it's nothing.
 - Fish are judged on the water at the end of each night, and show the effect all the next day.
 - Whenever a fish is shown close to death, the shop's advice follows the fish: no food, change all of
   the water at once with `change 100`, and vacuum until the gravel is clean. While the flow is under

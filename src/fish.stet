@@ -89,7 +89,10 @@ pub fn Fish.is_in_distress(self) -> Bool { @health is :distressed(_) | :dying(_)
 pub fn Fish.is_in_trouble(self) -> Bool { @is_in_distress() or @belly() is :starving }
 
 pub spec fn Fish.looks_like(self, other: Fish) -> Bool {
-  @name == other.name and @health == other.health and @belly() == other.belly() and @is_hiding == other.is_hiding
+  @name == other.name
+    and @health == other.health
+    and @belly() == other.belly()
+    and @is_hiding == other.is_hiding
 }
 
 pub fn Fish.is_frightened(self) -> Bool { @percent_changed > gentle_percent }

@@ -474,7 +474,8 @@ fn Game.give_ration(edit self, ration: Size) {
 }
 
 // Ends today, and goes on for up to `days` in all, feeding as much each day as was fed today.
-// It stops early on a morning with news, or with a slower filter. Returns the fish that died.
+// It stops early on a morning with news, or with a slower filter. If a fish hid today, today's
+// feeding is no guide to what they need, so just one night passes. Returns the fish that died.
 pub fn Game.pass_days(edit self, days: Count) -> List<Loss> {
   // However many days are skipped, a fish only dies if it gave warning before they began.
   claim @school.size + result.size == (old @school).size
@@ -510,8 +511,11 @@ pub fn Game.pass_days(edit self, days: Count) -> List<Loss> {
   claim @day() == (old self).day() + days
     or not result.is_empty()
     or @has_news()
+    or (old @school).any(fish => fish.is_hiding)
     or fed > @pinches
     or @tank.flow().percent < (old @tank).flow().percent
+
+  if @school.any(fish => fish.is_hiding) { return @end_day() }
 
   ration = pinches_fed(@today)
   flow = @tank.flow()

@@ -162,6 +162,18 @@ test "a day's feeding is repeated even if it's more than one command can give" {
   expect game.diary.map(day => pinches_fed(day.outcomes)) == [1_000, 1_000]
 }
 
+test "a ration of nothing is repeated, once no fish is hiding" {
+  var game = Game.new()
+  _ = game.act(:buy(:fish(:glimmerpip), 1))
+  _ = game.act(:change_water(60))
+  mornings = [4, 4, 4].map(days => {
+    _ = game.pass_days(days)
+    game.day()
+  })
+
+  expect mornings == [2, 3, 7] and game.pinches == 200
+}
+
 test "skipping stops on the first morning of distress" {
   var game = Game.new()
   _ = game.act(:buy(:fish(:moonveil), 1))
