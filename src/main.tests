@@ -876,3 +876,39 @@ test "no day is skipped while one fish hides, though another has eaten" with sce
     ],
   )
 }
+
+// A game that grows its bacteria with no fish, up to bedtime on day 36. The filter is rinsed on
+// each morning that shows it slow, as it will be on day 38.
+const fishless_start: Text =
+  "feed 4, next 28, feed 4, next 21, rinse tank, feed 4, next 17, feed 4, next 14, rinse tank, "
+    + "feed 4, next 12, rinse tank, feed 4, next 7, rinse tank, feed 4, next 2, change 100, "
+    + "feed 4, next 1, buy 3 glimmerpips, buy 2 mudwhiskers, buy 3 plants, buy food, feed, "
+    + "next 4, rinse tank, feed, next 2, buy 2 emberfins, feed, next 2, buy moonveil, feed"
+
+test "sludge isn't blamed if a slow filter was always rinsed before bed" with scenarios {
+  expect_in_order(
+    fishless_start + ", next 6, rinse tank, feed, next 4, look, rinse tank, feed, next 1",
+    [
+      "filter flow │██████████▄████▄████▄████▄████▄█████▄█████│ █ full",
+      """
+        safely grows
+            bacteria.
+
+        YOU WON 3 OF 3 STARS
+        """,
+    ],
+  )
+}
+
+test "sludge is blamed for one slow night, and not before it has passed" with scenarios {
+  (ending, lesson) = each(
+    (", next", "  - Sludge slowed the filter, so less food reached the bacteria.\n"),
+    ("", ""),
+    (", vacuum", ""),
+  )
+
+  expect_in_order("buy moonveil, feed 50, next, next 5, next 5, next 5{ending}", [
+    "The filter is running slowly.",
+    "    bacteria.\n{lesson}  - On the night of day 3, ammonia killed Opal.\n",
+  ])
+}
