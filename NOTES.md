@@ -73,7 +73,8 @@
 - The chart marks the days whose water would distress an emberfin ("most") and a moonveil ("delicate").
   It marks a day with any tap rinse `T`, or else with a tank rinse `r`, and gives the next morning's flow.
 - After the scrubs, the lessons give each tap rinse that killed 1 mg of bacteria or more. Then they
-  blame the sludge, once, if the chart shows any flow under 100%.
+  blame the sludge, once, if some night of the game began with a flow under 100%. The extra week
+  doesn't count.
 - A finished game earns a star each for the whole wish list, for no deaths, and for a tank that could
   go another week on food alone. In that extra week the food is free, and the filter goes on
   clogging. A distressed, dying, starving or newly dead fish loses that star, on the last morning or any

@@ -3,6 +3,7 @@ import ./tank { Water }
 
 const quiet_day = Day {
   outcomes: [],
+  bedtime_flow: :full,
   water: Water {},
   ammonia_eaters: 0,
   nitrite_eaters: 0,

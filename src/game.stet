@@ -52,6 +52,7 @@ pub type Outcome =
 // A page of the diary: what the player did, and how things stood on the next morning.
 pub data Day {
   outcomes: List<Outcome>,
+  bedtime_flow: Flow?,  // none if the day wasn't finished
   water: Water,
   ammonia_eaters: Micrograms,
   nitrite_eaters: Micrograms,
@@ -60,6 +61,8 @@ pub data Day {
   fish_in_trouble: List<Fish>,  // in the order bought
   losses: List<Loss>,
 }
+
+pub fn Day.had_slow_night(self) -> Bool { @bedtime_flow is some(flow) and flow.percent < 100 }
 
 pub type Game {
   pub readonly tank: Tank = Tank.new(),
@@ -345,9 +348,10 @@ fn Game.bring_home(edit self, item: Item) {
 }
 
 // Today's page of the diary, as things stand.
-fn Game.page(self, take losses: List<Loss>) -> Day {
+fn Game.page(self, bedtime_flow: Flow?, take losses: List<Loss>) -> Day {
   Day {
     outcomes: @today,
+    bedtime_flow,
     water: @tank.water(),
     ammonia_eaters: @tank.amount(:ammonia_eaters),
     nitrite_eaters: @tank.amount(:nitrite_eaters),
@@ -363,10 +367,13 @@ pub fn Game.history(self) -> List<Day> {
   claim result.size == @diary.size + if @today.is_empty() { 0 } else { 1 }
   claim result[..@diary.size] == @diary
   claim if result.get(@diary.size) is some(page) {
-    page.shows(self) and page.outcomes == @today and page.losses.is_empty()
+    page.shows(self)
+      and page.outcomes == @today
+      and page.bedtime_flow is none
+      and page.losses.is_empty()
   }
 
-  if @today.is_empty() { @diary } else { @diary + [@page([])] }
+  if @today.is_empty() { @diary } else { @diary + [@page(none, [])] }
 }
 
 fn net_out(edit tank: Tank, losses: [Loss]) {
@@ -427,6 +434,7 @@ fn Game.end_day(edit self) -> List<Loss> {
   claim @diary.last() is some(page)
     and page.shows(self)
     and page.outcomes == old @today
+    and page.bedtime_flow == (old @tank).flow()
     and page.losses == result
   claim @today.is_empty()
 
@@ -435,11 +443,12 @@ fn Game.end_day(edit self) -> List<Loss> {
   claim @pinches == old @pinches and @strips == old @strips
   claim @has_taken_offer == old @has_taken_offer
 
+  bedtime_flow = @tank.flow()
   cycle.pass_night(edit @tank)
   losses = sleep_all(edit @school, @tank.water())
   net_out(edit @tank, losses)
 
-  @diary.push(@page(losses))
+  @diary.push(@page(bedtime_flow, losses))
   @today.clear()
   if @is_payday() { @dollars += weekly_dollars }
   losses

@@ -284,6 +284,14 @@ test "a page has the next morning's flow, or the flow just now if its day isn't 
   expect game.history().map(day => day.flow) == [:slow, :full]
 }
 
+test "a page has the flow that its night began with, if it has had one" {
+  var game = Game.new()
+  _ = game.act(:feed(200))
+  for _ in 0..2 { _ = game.end_day() }
+  _ = game.act(:vacuum)
+  expect game.history().map(day => day.bedtime_flow) == [some(:full), some(:slow), none]
+}
+
 type Nights = Int where 0 <= it <= 4
 
 test "the tank's record matches what the player did" (plan: List<(Action, Nights)>) {

@@ -43,7 +43,7 @@ fn tap_rinses(days: [Day]) -> Text {
 }
 
 fn clogging(days: [Day]) -> Text {
-  if days.all(day => day.flow is :full) { return "" }
+  if not days.any(day => day.had_slow_night()) { return "" }
   bullet("Sludge slowed the filter, so less food reached the bacteria.")
 }
 

@@ -4,6 +4,7 @@ import ./tank { Flow, Water }
 
 const quiet_day = Day {
   outcomes: [],
+  bedtime_flow: :full,
   water: Water {},
   ammonia_eaters: 0,
   nitrite_eaters: 0,
@@ -86,8 +87,8 @@ test "scrubs come first, then each tap rinse, then the sludge just once, and the
       outcomes: [:rinsed(:tap, 15_600), :rinsed(:tap, 1_560)],
       losses: [Loss { name: "Pip", species: :glimmerpip, death: :starved }],
     },
-    Day { ..quiet_day, flow: each(Flow.slow, Flow.trickle) },
-    Day { ..quiet_day, outcomes: [:scrubbed(false, 2_000)], flow: each(Flow.all) },
+    Day { ..quiet_day, bedtime_flow: each(Flow.slow, Flow.trickle) },
+    Day { ..quiet_day, outcomes: [:scrubbed(false, 2_000)], bedtime_flow: each(Flow.all) },
   ])
 
   expect lessons.ends_with("""

@@ -238,7 +238,8 @@ fn expect_in_order(typed: Str, passages: [Str]) {
 }
 
 test "a vacuuming leaves a filter slow, and a rinse in tank water clears it" with scenarios {
-  expect_in_order("feed 20, next 7, vacuum, rinse, rinse sponge, rinse tank, look, vacuum, next", [
+  typed = "feed 20, next 7, vacuum, rinse, rinse sponge, rinse tank, look, vacuum, next"
+  expect_in_order(typed, [
     """
         vacuum          a quick tidy of the gravel and the glass
         rinse tank|tap  wash the filter sponge, in tank water or under the tap
@@ -287,8 +288,11 @@ test "a vacuuming leaves a filter slow, and a rinse in tank water clears it" wit
         muck                     8.179
         sludge                   6.034
       """,
-    "- Sludge slowed the filter, so less food reached the bacteria.",
   ])
+
+  with_game(() => {
+    expect not run_command("", input: typed.replace(", ", "\n")).stdout.contains("Sludge slowed")
+  })
 }
 
 test "skipping stops as the filter clogs, and a trickle takes more than one tank rinse"
@@ -486,7 +490,6 @@ test "a rinse under the tap kills fish, and the lessons say why" with scenarios 
       """
           - On day 35 the tap's chlorine killed 15.6 mg of bacteria. Tank water would
             have spared most of them.
-          - Sludge slowed the filter, so less food reached the bacteria.
           - On the night of day 38, ammonia killed Opal.
           - On the night of day 39, ammonia killed Ash and Cinder.
 
