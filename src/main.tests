@@ -915,3 +915,47 @@ test "sludge is blamed for one slow night, and not before it has passed" with sc
     "    bacteria.\n{lesson}  - On the night of day 3, ammonia killed Opal.\n",
   ])
 }
+
+const last_rinse_tip = """
+  The woman at the shop has a tip. "Your filter will go on clogging after the
+  holidays. Rinse the sponge in tank water on day 42, even if it isn't slow."
+  """
+
+test "a player who skips the last rinse was warned, and is told that sludge lost the star"
+    with scenarios {
+  expect_in_order(fishless_start + ", next 7, rinse tank, feed, next 5", [
+    "a proper scrub.\"\n{last_rinse_tip}\n== Day 36 of 42 == $14, 4 strips, 234 pinches of food\n",
+    "5 days go by.\nThe holidays are over.\n",
+    """
+        ☆ missed  Your fish could go another week on food alone, with no distress.
+      On food alone, Ash would suffer from ammonia after 6 nights. Sludge would be
+      slowing the filter by then.
+      You tell the woman at the shop. "Not bad at all," she says. "You're very
+      """,
+  ])
+}
+
+test "the tip comes again on day 42, though not for a look, and wins the third star"
+    with scenarios {
+  expect_in_order(
+    fishless_start + ", next 6, rinse tank, feed, next 4, look, rinse tank, feed, next 1",
+    [
+      "4 days go by.\n{last_rinse_tip}\n== Day 42 of 42 == $2, 4 strips, 144 pinches of food\n",
+      ".\n\n== Day 42 of 42 == $2, 4 strips, 144 pinches of food\n",
+      "YOU WON 3 OF 3 STARS",
+    ],
+  )
+}
+
+test "an empty tank gets the tip too, and a filter that's only new isn't said to be slow"
+    with scenarios {
+  expect_in_order(
+    "{"next 7, ".repeat(5)}look, buy 2 mudwhiskers, feed, next{", change 50, feed, next".repeat(6)}",
+    [
+      "{last_rinse_tip}\n== Day 36 of 42 == $45, 4 strips, 200 pinches of food\n",
+      "There are no fish.\n\n== Day 36 of 42",
+      "\n\n{last_rinse_tip}\n== Day 42 of 42 == $39, 4 strips, 176 pinches of food\n",
+      "On food alone, Barnaby would suffer from ammonia after 2 nights.\nYou tell the woman",
+    ],
+  )
+}
