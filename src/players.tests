@@ -5,7 +5,14 @@ import ./session { Session }
 // On each day, types the plan's lines for that day, and then feeds the fish and goes to bed.
 // An attentive player changes half of the water on any morning that shows distress.
 // On any morning that shows a low flow, the player types `when_slow`.
-pub fn play(plan: [(Int, Text)], is_attentive: Bool, when_slow: Str = "rinse tank") -> Game {
+// One who heeds tips also does so on a day that a tip names for a rinse, if it's given that
+// morning.
+pub fn play(
+  plan: [(Int, Text)],
+  is_attentive: Bool,
+  when_slow: Str = "rinse tank",
+  heeds_tips: Bool = false,
+) -> Game {
   var session = Session.new(), morning = ""
   while not session.is_over() {
     for (day, line) in plan {
@@ -13,7 +20,9 @@ pub fn play(plan: [(Int, Text)], is_attentive: Bool, when_slow: Str = "rinse tan
     }
 
     if is_attentive and morning.contains("  ! ") { _ = session.reply("change 50") }
-    if morning.contains("slowly") or morning.contains("trickle") { _ = session.reply(when_slow) }
+    is_slow = morning.contains("slowly") or morning.contains("trickle")
+    is_tipped = morning.contains("Rinse the sponge in tank water on day {session.game.day()},")
+    if is_slow or (heeds_tips and is_tipped) { _ = session.reply(when_slow) }
     if session.game.pinches < 15 { _ = session.reply("buy food") }
     _ = session.reply("feed")
     morning = session.reply("next")

@@ -1,6 +1,6 @@
 import ./game { Count }
 import ./players { fishless, hasty, patient, play }
-import ./prose { listed }
+import ./prose { listed, paragraph }
 import ./tank { Water }
 
 fn stars_for(plan: [(Int, Text)]) -> List<Star> {
@@ -10,6 +10,17 @@ fn stars_for(plan: [(Int, Text)]) -> List<Star> {
 
 test "both careful ways of playing win every star" {
   expect stars_for(each(patient, fishless())).size == 3
+}
+
+test "both careful ways win every star with a last rinse, whenever the emberfins come" {
+  var plan = each(patient, fishless()).filter(step => step.1 != "buy 2 emberfins")
+  plan.push((each(30..=36), "buy 2 emberfins"))
+
+  // The player either goes by the screen, or rinses on day 42 besides any rinse of a slow filter.
+  heeds_tips = each(true, false)
+  if not heeds_tips { plan.push((42, "rinse tank")) }
+  game = play(plan, is_attentive: true, heeds_tips: heeds_tips)
+  expect Star.all.all(star => is_won(star, game))
 }
 
 test "neither careful way wins the third star unless the sponge is rinsed" {
@@ -196,6 +207,7 @@ test "a death on the last night loses the third star, though the survivors would
 fn first_trouble_played(take game: Game) -> Text {
   _ = game.act(:buy(:supply(:food), 1))
   for night in 1..=7 {
+    is_slow = game.tank.flow().percent < 100
     feed_and_sleep(edit game)
     for fish in game.school {
       cause = match fish.health {
@@ -205,7 +217,14 @@ fn first_trouble_played(take game: Game) -> Text {
       }
 
       unit = if night == 1 { "night" } else { "nights" }
-      return "On food alone, {fish.name} would suffer from {cause} after {night} {unit}.\n"
+      return paragraph(
+        "On food alone, {fish.name} would suffer from {cause} after {night} {unit}."
+          + if is_slow and cause != "hunger" {
+            " Sludge would be slowing the filter by then."
+          } else {
+            ""
+          }
+      )
     }
   }
 
@@ -228,6 +247,32 @@ test "the verdict says what playing on would bring, just if that week alone lose
     expect write(game).contains("no distress.\n{reason}You tell the woman")
     expect is_won(:balanced, game) == reason.is_empty()
   }
+}
+
+test "sludge is blamed just for a poison, on a night that would begin with a slow filter" {
+  // The more food has rotted, the sooner the filter slows: after, in or before the named night.
+  var game = Game.new()
+  while game.day() < 34 { _ = game.pass_days(1) }
+  _ = game.act(:feed(each(120..=160)))
+  _ = game.pass_days(1)
+  for _ in 0..3 { _ = game.act(:vacuum) }
+  _ = game.act(:change_water(100))
+  _ = game.pass_days(1)
+
+  // The fish are either kept going by water changes, or left to go hungry and then frightened.
+  cause = each("ammonia", "hunger")
+  _ = game.act(:buy(:fish(:mudwhisker), 2))
+  while not game.is_over() {
+    _ = game.act(:change_water(if cause == "hunger" and game.day() == 42 { 60 } else { 50 }))
+    if cause == "ammonia" or game.day() <= 37 {
+      feed_and_sleep(edit game)
+    } else {
+      _ = game.pass_days(1)
+    }
+  }
+
+  reason = first_trouble_played(game)
+  expect reason.contains("from {cause}") and write(game).contains("no distress.\n{reason}You tell")
 }
 
 test "the extra week isn't blamed if no fish counts, or one died on the last night" {
