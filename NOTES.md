@@ -16,8 +16,10 @@
    food that day, the water kills no fish that night.
 5. I never spend money, food or strips that I don't have, and a refused command costs me nothing.
 6. The bacteria grow slowly, and only on what they eat.
-7. Patience wins every star, if I rinse a slow filter in tank water. Rushing kills fish, and so can a
-   thorough cleaning, or a rinse under the tap.
+7. Both patient ways of playing (`patient` and `fishless` in src/players.tests) win every star with the
+   emberfins bought on any day from 30 to 36, if I change half of the water for distress, and rinse in
+   tank water when the filter is slow and on day 42. Rushing kills fish, and so can a thorough
+   cleaning, or a rinse under the tap.
 8. Whenever a fish hides, I'm shown it that morning, however many days I asked to skip. The last
    morning is never shown, so hiding then goes unmentioned.
 9. The filter never works worse in a night than I was last shown, however many days I skip.
@@ -67,6 +69,8 @@
   and 5% of each colony. `rinse tap` changes no water, and takes all of the sludge and 90% of each
   colony. Any other rinse does nothing. The accounts put a rinse's bucket under water changes.
 - From day 29, Dad pays $10 for a scrub, once, and never for a rinse.
+- On the mornings of days 36 and 42, with fish or without, the shop's tip to rinse the sponge on day 42
+  comes just before the day's heading. `look` doesn't repeat it, and `next N` may skip day 42.
 - The greenery is described by its size alone, so four plants are a "jungle" even as they shrink.
 - A trace of bacteria arrives from the air each night, and the shop's starter adds more. A little
   nitrate escapes as gas. Dead fish are netted out at once.
@@ -86,4 +90,5 @@
   that's distressed or dying. Both lists are in the order bought, and include fish too new to count.
 - If the extra week alone loses the third star (a fish counts, and the last morning has no trouble or
   death), the verdict says why. It takes the first morning with trouble and the first-bought fish in
-  trouble then, and names its poison if it's in distress, or else hunger.
+  trouble then, and names its poison if it's in distress, or else hunger. After a poison, it adds that
+  sludge would be slowing the filter, if the night that it names would begin with a flow under 100%.

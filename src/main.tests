@@ -412,6 +412,8 @@ test "with no rinse, fish in distress on the last morning lose the third star" w
         """,
       """
         3 days go by.
+        The woman at the shop has a tip. "Your filter will go on clogging after the
+        holidays. Rinse the sponge in tank water on day 42, even if it isn't slow."
         == Day 42 of 42 == $2, 4 strips, 157 pinches of food
         The glass is furred with green, and the gravel is grubby. The filter sponge is
         brown and slimy. The filter is down to a trickle. The greenery is turning into
@@ -430,7 +432,7 @@ test "with no rinse, fish in distress on the last morning lose the third star" w
   )
 }
 
-test "patience wins every star if a slow filter is rinsed in tank water" with scenarios {
+test "a patient game wins every star, with its slow filter rinsed in tank water" with scenarios {
   expect_in_order(
     patient_start
       + ", next 4, rinse tank, feed, next 1, buy moonveil, feed, next 7, buy food, feed, "
@@ -515,7 +517,8 @@ test "vacuuming in place of a rinse only puts the trouble off until the extra we
           ★ won     Every fish on your wish list has lived in the tank for a week.
           ★ won     You kept fish for a week or more, and none died.
           ☆ missed  Your fish could go another week on food alone, with no distress.
-        On food alone, Ash would suffer from ammonia after 3 nights.
+        On food alone, Ash would suffer from ammonia after 3 nights. Sludge would be
+        slowing the filter by then.
         You tell the woman at the shop. "Not bad at all," she says. "You're very
         nearly a fishkeeper."
         """,
@@ -792,6 +795,8 @@ test "Dad's offer stands again when his scrub is taken back, and he still pays o
       """
         Dad peers into the tank. "When did you last clean that filter? There's $10 in
         it for you if you give the whole thing a proper scrub."
+        The woman at the shop has a tip. "Your filter will go on clogging after the
+        holidays. Rinse the sponge in tank water on day 42, even if it isn't slow."
         == Day 36 of 42 == $45, 4 strips, 200 pinches of food
         """,
       """

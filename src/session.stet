@@ -1,11 +1,16 @@
 // Carries out the player's commands, and says what came of each.
 import ./command { Command }
-import ./game { Action, Checkpoint, Count, Game, Outcome, Refusal, offer_dollars, weekly_dollars }
+import ./game {
+  Action, Checkpoint, Count, Game, Outcome, Refusal, last_day, offer_dollars, weekly_dollars,
+}
 import ./pages
 import ./prose { listed, paragraph }
 import ./scene
 import ./shop { Item }
 import ./tank { Level, Water }
+
+// The tip about a last rinse first comes on this day. It's a payday, so it can't be skipped.
+const tip_day = 36
 
 // Something that can be taken back: what it's called, and how things stood just before it.
 type Step { name: Text, before: Checkpoint }
@@ -142,6 +147,7 @@ fn Session.pass_days(edit self, days: Count) -> Text {
   if @game.is_over() { return "{news}The holidays are over.\n" }
   if @game.is_payday() { news.add("Pocket money! You get ${weekly_dollars}.\n") }
   if @game.is_payday() and @game.is_offer_open() { news.add(offer()) }
+  if @game.day() == tip_day or @game.day() == last_day { news.add(tip()) }
   news + scene.describe(@game)
 }
 
@@ -149,6 +155,13 @@ fn offer() -> Text {
   paragraph(
     "Dad peers into the tank. \"When did you last clean that filter? There's "
       + "${offer_dollars} in it for you if you give the whole thing a proper scrub.\""
+  )
+}
+
+fn tip() -> Text {
+  paragraph(
+    "The woman at the shop has a tip. \"Your filter will go on clogging after the holidays. "
+      + "Rinse the sponge in tank water on day {last_day}, even if it isn't slow.\""
   )
 }
 

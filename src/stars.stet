@@ -70,7 +70,15 @@ fn foreseen_trouble(game: Game) -> Text {
   for at, day in game.forecast(unattended_nights) {
     fish = day.fish_in_trouble.first() else continue
     nights = (at + 1).with_noun("night", "nights")
-    return paragraph("On food alone, {fish.name} would suffer from {ailment(fish)} after {nights}.")
+    sludge = if fish.is_in_distress() and day.had_slow_night() {
+      " Sludge would be slowing the filter by then."
+    } else {
+      ""
+    }
+
+    return paragraph(
+      "On food alone, {fish.name} would suffer from {ailment(fish)} after {nights}.{sludge}"
+    )
   }
 
   ""
