@@ -964,3 +964,20 @@ test "an empty tank gets the tip too, and a filter that's only new isn't said to
     ],
   )
 }
+
+test "a peak that's just under a limit doesn't read as reaching it" with scenarios {
+  expect_in_order("feed 51, next", [
+    """
+                 AMMONIA │▅│ 0.50 mg/L
+               peak 0.45 │█│
+                on day 1 │█│
+                         │█│ 0
+         harmful to most │·│ 0.5 or more
+        to delicate fish │━│ 0.25 or more
+                         ├─┤
+          ammonia eaters │ │ 4.0 mg
+      """,
+    "NITRITE │ │ 0.40 mg/L\n         peak 0.00 │ │\n",
+    "NITRATE │ │ 20.00 mg/L\n         peak 0.00 │ │\n",
+  ])
+}
