@@ -171,3 +171,23 @@ test "a day is marked as harmful just if its water would distress some species" 
   is_harmful = Species.all.any(species => species.worst_poison(water) is not none)
   expect draw([Day { ..quiet_day, water }]).contains("━") == is_harmful
 }
+
+// The number that a player would read after the last of these words in a row.
+fn number_after(words: Str, line: Str) -> F64 {
+  rest = line.split_text(words).last() else panic("a split has at least one part")
+  rest.cut(' ').0.to_float() else panic("no number follows them")
+}
+
+test "a peak reads at or over a limit just if some day is marked as reaching it" {
+  poison = each(Poison.all)
+  peak = each(60, poison.delicate_limit(), poison.limit, 400_000) + each(-60..=60)
+  rows = poison_panel(poison, [peak / 2, peak, 0]).lines()
+  shown = number_after("peak ", rows[1])
+  for marks in rows[4..] {
+    expect (shown >= number_after("│ ", marks)) == marks.contains("━")
+  }
+
+  // The peak is rounded down to a hundredth, and the scale reaches both it and the limit.
+  expect shown == F64(peak / 10) / 100.0
+  expect number_after("│ ", rows[0]) == max(shown, number_after("│ ", rows[4]))
+}
