@@ -28,6 +28,7 @@
     back, except that I can't undo a second step.
 12. Undoing never gets me anything for free: not Dad's money, a purchase or a strip's reading.
 13. A ration given while a fish was hiding is never repeated on a skipped day.
+14. A peak reads at or over a limit just if some day is marked as reaching it.
 
 ## Other rules
 - A turn is a day, and a day holds any number of actions. The game lasts 42 days, and the chart comes
@@ -76,6 +77,7 @@
   nitrate escapes as gas. Dead fish are netted out at once.
 - The chart marks the days whose water would distress an emberfin ("most") and a moonveil ("delicate").
   It marks a day with any tap rinse `T`, or else with a tank rinse `r`, and gives the next morning's flow.
+- Each poison's peak, and the top of its scale, are given to two decimals, rounded down.
 - After the scrubs, the lessons give each tap rinse that killed 1 mg of bacteria or more. Then they
   blame the sludge, once, if some night of the game began with a flow under 100%. The extra week
   doesn't count.

@@ -26,13 +26,18 @@ fn limit_row(label: Str, levels: [Int], limit: Int) -> Text {
   row(label, marks, "{F64(limit) / 1000.0} or more")
 }
 
+// A level in mg/L, to two places. It's rounded down, so it never seems to reach a limit too soon.
+fn reading(level: Int) -> Text {
+  "{(level / 1000).with_commas()}.{(level % 1000 / 10).zero_pad(2)}"
+}
+
 // The scale always reaches the poison's limit, so that a harmless trace looks like one.
 fn poison_panel(poison: Poison, levels: [Int]) -> Text {
   peak_at = levels.find_max_by(level => level) else panic("a chart has at least one day")
   peak = levels[peak_at]
   top = max(peak, poison.limit)
-  row(poison.name.upper_ascii(), bars(levels, top, 4, 3), "{thousandths(top)} mg/L")
-    + row("peak {thousandths(peak)}", bars(levels, top, 4, 2))
+  row(poison.name.upper_ascii(), bars(levels, top, 4, 3), "{reading(top)} mg/L")
+    + row("peak {reading(peak)}", bars(levels, top, 4, 2))
     + row("on day {peak_at + 1}", bars(levels, top, 4, 1))
     + row("", bars(levels, top, 4, 0), "0")
     + limit_row("harmful to most", levels, poison.limit)

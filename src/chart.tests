@@ -52,7 +52,7 @@ test "each action is in its day's column, above that night's water" {
       "changed water │ 3+│",
       "vacuumed, SCRUBBED │v S│",
       "tested │ t │",
-      "AMMONIA │ █ │ 2.0 mg/L",
+      "AMMONIA │ █ │ 2.00 mg/L",
       "on day 2 │ █ │",
       "harmful to most │·━━│ 0.5 or more",
       "to delicate fish │━━━│ 0.25 or more",
@@ -110,8 +110,8 @@ test "each panel draws its own quantity, to its own scale" {
                        ├─────┤
            filter flow │██▄▁█│ █ full
                        ├─────┤
-               AMMONIA │█    │ 0.8 mg/L
-              peak 0.8 │█▄   │
+               AMMONIA │█    │ 0.80 mg/L
+             peak 0.80 │█▄   │
               on day 1 │██   │
                        │██▁  │ 0
        harmful to most │━━···│ 0.5 or more
@@ -120,8 +120,8 @@ test "each panel draws its own quantity, to its own scale" {
         ammonia eaters │ █   │ 8.0 mg
                        │ █▄  │ 0
                        ├─────┤
-               NITRITE │  █  │ 1.6 mg/L
-              peak 1.6 │  █▄ │
+               NITRITE │  █  │ 1.60 mg/L
+             peak 1.60 │  █▄ │
               on day 3 │  ██ │
                        │▂▆██ │ 0
        harmful to most │··━━·│ 0.4 or more
@@ -130,8 +130,8 @@ test "each panel draws its own quantity, to its own scale" {
         nitrite eaters │   ▄ │ 4.0 mg
                        │   █▂│ 0
                        ├─────┤
-               NITRATE │     │ 20.0 mg/L
-             peak 10.0 │     │
+               NITRATE │     │ 20.00 mg/L
+            peak 10.00 │     │
               on day 5 │    █│
                        │   ▄█│ 0
        harmful to most │·····│ 20 or more
