@@ -1,10 +1,7 @@
 # Notes
 
 ## Open questions
-- May `undo` say more than the ticket's sentence when it slows the filter? Taking back a rinse or a scrub
-  puts the sludge back, and silence about that would break rule 9. So just when an undo lowers the
-  flow, it adds the usual words, as in "You take back the rinse. The filter is running slowly." That
-  includes a tap rinse and a scrub, whose replies count as showing a full flow.
+None.
 
 ## Rules that must always hold
 1. Nitrogen never appears or vanishes. What's in my tank is what the record says came in, less what
@@ -65,7 +62,7 @@
 - The flow is 100% under 20 mg of sludge, 50% from 20 mg and 10% from 40 mg. The flow at bedtime is the
   part of each colony that feeds that night, but the whole colony dies back.
 - A flow under 100% is told after the sponge's colour, after `rinse tank`, and after an undo that lowers
-  it. `vacuum` only says "The filter can wait." at 100%.
+  it, even an undo of a tap rinse or a scrub. `vacuum` only says "The filter can wait." at 100%.
 - Rinsing is free. `rinse tank` is a 10% water change for every purpose, and takes 75% of the sludge
   and 5% of each colony. `rinse tap` changes no water, and takes all of the sludge and 90% of each
   colony. Any other rinse does nothing. The accounts put a rinse's bucket under water changes.
