@@ -1,17 +1,6 @@
 import ./fish { Fish, Loss, Species }
+import ./helpers { quiet_day }
 import ./tank { Water }
-
-const quiet_day = Day {
-  outcomes: [],
-  bedtime_flow: :full,
-  water: Water {},
-  ammonia_eaters: 0,
-  nitrite_eaters: 0,
-  flow: :full,
-  fish: 0,
-  fish_in_trouble: [],
-  losses: [],
-}
 
 fn has_row(chart: Str, start: Str) -> Bool {
   chart.lines().any(line => line.trim().starts_with(start))

@@ -1,21 +1,10 @@
 import ./game { Game, Rinse }
+import ./helpers { one_line, quiet_day }
 import ./players
-import ./tank { Flow, Water }
-
-const quiet_day = Day {
-  outcomes: [],
-  bedtime_flow: :full,
-  water: Water {},
-  ammonia_eaters: 0,
-  nitrite_eaters: 0,
-  flow: :full,
-  fish: 0,
-  fish_in_trouble: [],
-  losses: [],
-}
+import ./tank { Flow }
 
 fn lessons_of(plan: [(Int, Text)]) -> Text {
-  write(players.play(plan, is_attentive: false).history()).words().list().join(" ")
+  one_line(write(players.play(plan, is_attentive: false).history()))
 }
 
 test "a harmful scrub is named, and so is what it led to" {

@@ -1,5 +1,6 @@
 // These tests run the real main on a simulated machine.
 import server/scenarios { becomes_true, run_command, start_command }
+import ./helpers { one_line }
 
 fn with_game(scene: fn()) { scenarios.run(main, autostart: false, scene) }
 
@@ -43,7 +44,7 @@ test "the chart comes at the end, however the game ends" with scenarios {
 test "the README's careless game warns, then kills, and then says why" with scenarios {
   with_game(() => {
     output = run_command("", input: "buy 5 emberfins\n{"feed\nnext\n".repeat(4)}").stdout
-    var rest = output.words().list().join(" ")
+    var rest = one_line(output)
     for passage in [
       "Your wish list is taped to the wall: 3 glimmerpips, 2 mudwhiskers, 2 emberfins and 1 moonveil.",
       "Do as much as you like each day",
@@ -85,7 +86,7 @@ test "quitting after a water change doesn't pass off clean water as the next mor
 
     output = run_command("", input: "{played}quit\n").stdout
     expect output.contains("harmful to most │━━·│")
-    expect output.words().list().join(" ").contains("You stopped during day 3,")
+    expect one_line(output).contains("You stopped during day 3,")
   })
 }
 

@@ -1,4 +1,5 @@
 import ./game { Action }
+import ./helpers { one_line }
 
 type Nights = Int where 0 <= it <= 2
 
@@ -15,7 +16,7 @@ test "every column of the chart has had its night, or is said to be unfinished" 
   review = write(game)
   died = review.lines().first_where(line => line.contains("died │")) else return
   columns = died.trim().char_count() - "died ││".char_count()
-  said = review.words().list().join(" ")
+  said = one_line(review)
   expect said.contains("You stopped") == (columns > nights_passed)
   expect columns == nights_passed or said.contains("You stopped during day {columns},")
 }

@@ -1,4 +1,5 @@
 import ./fish { disturb, share_food }
+import ./helpers { one_line }
 import ./tank { Water }
 
 test "a new tank is clean and empty" {
@@ -30,13 +31,13 @@ test "a dying fish is said to be dying, however hungry or frightened it is" {
   foul = each(Water { ammonia: 9_000 }, Water { nitrite: 9_000 }, Water { nitrate: 900_000 })
   disturb(edit school, each(0, 100))
   _ = school[0].sleep(foul)
-  said = describe_school(school, 1).words().list().join(" ")
+  said = one_line(describe_school(school, 1))
   expect said.starts_with("! Pip the") and said.contains("close to death")
 }
 
 test "the shop only says to rinse the sponge while the flow is low" {
   flow = each(Flow.all)
-  said = advice([fish_after(:emberfin, 1, [0, 600], 0)], flow).words().list().join(" ")
+  said = one_line(advice([fish_after(:emberfin, 1, [0, 600], 0)], flow))
   expect said.ends_with(
     if flow is :full { "is clean.\"" } else { "is clean. Rinse that sponge too, in tank water.\"" }
   )
@@ -59,7 +60,7 @@ test "each poison has its own symptoms, from the first morning of distress" {
   var school = [Fish.new("Ash", :emberfin)]
   for night in 1..=6 {
     _ = school[0].sleep(water)
-    said = describe_school(school, night).words().list().join(" ")
+    said = one_line(describe_school(school, night))
     expect said.starts_with("! Ash") and said.contains(if night < 6 { distress } else { dying })
   }
 }
@@ -69,7 +70,7 @@ test "the glass shows the algae, the gravel the muck, and the sponge both coloni
   _ = game.act(:buy(:supply(:starter), 2))
   _ = game.act(:buy(:supply(:plant), 1))
   _ = game.act(:feed(10))
-  expect describe_tank(game).words().list().join(" ")
+  expect one_line(describe_tank(game))
     == "The glass is spotless, and the gravel is grubby. The filter sponge is going beige. "
       + "The greenery sways in the current."
 }
@@ -86,7 +87,7 @@ test "a low flow is told after the sponge's colour, and before the greenery" {
   _ = game.act(:feed(pinches))
   _ = game.pass_days(1)
   _ = game.act(:buy(:supply(:plant), 1))
-  said = describe_tank(game).words().list().join(" ")
+  said = one_line(describe_tank(game))
   expect said.ends_with("The filter sponge is white.{note} The greenery sways in the current.")
 }
 
@@ -125,7 +126,7 @@ fn fish_after(
 test "a fish is said not to eat just if it won't, whatever else is wrong with it" {
   doses = each([0, 0], [400, 0], [0, 100], [0, 600])
   fish = fish_after(each(Species.all), each(1..=9), doses, each(50, 51))
-  said = describe_school([fish], 1).words().list().join(" ")
+  said = one_line(describe_school([fish], 1))
   expect said.count("won't eat") == if fish.room() == 0 { 1 } else { 0 }
 
   // Hiding alone isn't trouble, and it comes last on a line about trouble.
@@ -167,7 +168,7 @@ test "a fish shows whatever most needs care, on any day" {
 
   fish = fish_after(each(Species.all), nights, doses, percent_changed, is_fed)
   for day in 1..=last_day {
-    said = describe_school([fish], day).words().list().join(" ")
+    said = one_line(describe_school([fish], day))
     expect said.trim_prefix("! ") == "Pip the {fish.species.name} is {look}."
   }
 }

@@ -1,6 +1,5 @@
 import ./fish { Poison, Species }
-
-fn one_line(text: Str) -> Text { text.words().list().join(" ") }
+import ./helpers { after_typing, one_line }
 
 test "a first day" {
   var session = Session.new()
@@ -17,10 +16,9 @@ test "a first day" {
 }
 
 test "feeding goes by any fish that has room, though others are full or hiding" {
-  var session = Session.new()
-  for line in ["buy glimmerpip", each("feed", "change 51"), each("look", "next"), "buy moonveil"] {
-    _ = session.reply(line)
-  }
+  var session = after_typing(
+    "buy glimmerpip, {each("feed", "change 51")}, {each("look", "next")}, buy moonveil"
+  )
 
   // The moonveil eats four pinches, and the glimmerpip one at most.
   expect session.reply("feed 3").ends_with("there's room for more.\n")
@@ -29,8 +27,7 @@ test "feeding goes by any fish that has room, though others are full or hiding" 
 }
 
 test "feed uses up the last of the food, and then says that there's none" {
-  var session = Session.new()
-  for line in ["feed 199", "buy moonveil"] { _ = session.reply(line) }
+  var session = after_typing("feed 199, buy moonveil")
   expect session.reply("feed").starts_with("You drop in 1 pinch.")
   expect session.reply("feed") == "You have 0 pinches left. The shop sells food.\n"
 }
@@ -62,10 +59,7 @@ test "the starter is sold as bacteria, and not as sludge" {
 }
 
 test "a line that's refused, or only asks to see something, changes nothing" {
-  var session = Session.new()
-  for line in ["test", "test", "test", "test", "buy moonveil", "feed 200"] {
-    _ = session.reply(line)
-  }
+  var session = after_typing("test, test, test, test, buy moonveil, feed 200")
 
   before = copy session.game
   (line, start) = each(
@@ -124,8 +118,7 @@ test "a change warns just if some fish would then hide, whenever each was bought
 
 test "a tank rinse warns as a change of a tenth would, and a tap rinse never does" {
   percent = each(40, 41, 60)
-  var session = Session.new()
-  for line in ["buy glimmerpip", "change {percent}"] { _ = session.reply(line) }
+  var session = after_typing("buy glimmerpip, change {percent}")
   expect session.reply("rinse tap") == "You run the sponge under the tap. It smells of chlorine.\n"
   expect one_line(session.reply("rinse tank"))
     == "You squeeze the sponge out in a bucket of tank water, and refill."
@@ -134,12 +127,8 @@ test "a tank rinse warns as a change of a tenth would, and a tap rinse never doe
 }
 
 test "a tank rinse tells the flow that it leaves, before any warning" {
-  var session = Session.new()
-  for line in [
-    "buy 9 food", "feed 999", "feed 999", "next", "next", "buy glimmerpip", "change 40",
-  ] {
-    _ = session.reply(line)
-  }
+  var session =
+    after_typing("buy 9 food, feed 999, feed 999, next, next, buy glimmerpip, change 40")
 
   for ending in [
     "The filter is down to a trickle.",
@@ -153,8 +142,7 @@ test "a tank rinse tells the flow that it leaves, before any warning" {
 
 test "after a vacuuming, the filter can only wait if its flow is full" {
   (pinches, aside) = each((150, " The filter can wait."), (155, ""), (310, ""))
-  var session = Session.new()
-  for line in ["buy food", "feed {pinches}", "next"] { _ = session.reply(line) }
+  var session = after_typing("buy food, feed {pinches}, next")
   expect session.reply("vacuum") == "You vacuum the gravel and wipe the glass.{aside}\n"
 }
 
@@ -171,16 +159,14 @@ test "a scrub warns if there's a fish to frighten, before Dad speaks" {
 }
 
 test "a fish isn't frightened by a water change that came before it did" {
-  var session = Session.new()
-  for line in ["change 100", "buy 2 glimmerpips"] { _ = session.reply(line) }
+  var session = after_typing("change 100, buy 2 glimmerpips")
   expect not session.reply("change 1").contains("bolt")
   expect not session.reply("next").contains("hiding")
   expect session.reply("feed") == "You drop in 2 pinches. Every flake is eaten.\n"
 }
 
 test "the game ends after the 42nd night, and shows no 43rd morning" {
-  var session = Session.new()
-  for _ in 0..41 { _ = session.reply("next") }
+  var session = after_typing("{"next, ".repeat(40)}next")
   expect not session.is_over()
   expect session.reply("next") == "The holidays are over.\n" and session.is_over()
 }
@@ -231,7 +217,7 @@ test "a strip's advice agrees with what the fish can stand" {
 // Returns what the strip says about one substance, with single spaces.
 fn pad_for(substance: Str, strip: Str) -> Text {
   row = strip.lines().first_where(line => line.trim().starts_with(substance)) else panic("no pad")
-  row.words().list()[1..].join(" ")
+  one_line(row.trim().trim_prefix(substance))
 }
 
 test "each pad shows its own substance, at both ends of each colour's range" {
@@ -268,8 +254,7 @@ test "each pad shows its own substance, at both ends of each colour's range" {
 }
 
 test "a strip reads the water as it is now, and not as it was that morning" {
-  var session = Session.new()
-  for line in ["feed 100", "next 2"] { _ = session.reply(line) }
+  var session = after_typing("feed 100, next 2")
   expect pad_for("ammonia", session.reply("test")).starts_with("dark green")
   _ = session.reply("change 90")
   expect pad_for("ammonia", session.reply("test")).starts_with("light green")
@@ -474,12 +459,9 @@ test "no night begins with any other flow than was last shown, however many days
 // The figures were recorded from the game, so that a change to what's shown can't shift them
 // unseen.
 test "a fortnight of fright, hunger and bad water always comes to the same end" {
-  var session = Session.new()
   typed = "buy 3 glimmerpips, feed, next 7, buy mudwhisker, feed 3, change 60, next, feed, next, "
     + "feed 2, vacuum, next, buy plant, feed 30, next, next, next, next, next, change 100, next"
-  for line in typed.split_text(", ") { _ = session.reply(line) }
-
-  game = session.game
+  game = after_typing(typed).game
   expect (game.day(), game.dollars, game.pinches) == (17, 18, 144)
   expect game.tank.pools == [403, 3_183, 0, 1_045, 128, 30_000, 0, 29_514, 17_024, 4, 49_164]
   expect game.diary[14].losses.map(loss => loss.name) == ["Barnaby"]
@@ -487,13 +469,6 @@ test "a fortnight of fright, hunger and bad water always comes to the same end" 
 }
 
 const no_undo: Text = "You can only take back one step, on the same day, and never a test.\n"
-
-// Types these commands, which are split by commas.
-fn after_typing(typed: Str) -> Session {
-  var session = Session.new()
-  for line in typed.split_text(", ") { _ = session.reply(line) }
-  session
-}
 
 test "each kind of step is taken back by its name, and the one before it stays" {
   (line, name) = each(

@@ -1,4 +1,5 @@
 import ./game { Count }
+import ./helpers { one_line }
 import ./players { fishless, hasty, patient, play }
 import ./prose { listed, paragraph }
 import ./tank { Water }
@@ -8,11 +9,11 @@ fn stars_for(plan: [(Int, Text)]) -> List<Star> {
   Star.all.filter(star => is_won(star, game))
 }
 
-test "both careful ways of playing win every star" {
+test "both patient ways of playing win every star" {
   expect stars_for(each(patient, fishless())).size == 3
 }
 
-test "both careful ways win every star with a last rinse, whenever the emberfins come" {
+test "both patient ways win every star with a last rinse, whenever the emberfins come" {
   var plan = each(patient, fishless()).filter(step => step.1 != "buy 2 emberfins")
   plan.push((each(30..=36), "buy 2 emberfins"))
 
@@ -23,7 +24,7 @@ test "both careful ways win every star with a last rinse, whenever the emberfins
   expect Star.all.all(star => is_won(star, game))
 }
 
-test "neither careful way wins the third star unless the sponge is rinsed" {
+test "neither patient way wins the third star unless the sponge is rinsed" {
   game = play(each(patient, fishless()), is_attentive: true, when_slow: each("look", "vacuum"))
   expect not is_won(:balanced, game)
 }
@@ -140,7 +141,7 @@ fn play_last_week(last_fish: Species, last_purchase: Int, ration: Size) -> Game 
 // The names in the verdict's paragraph that starts with these words, or "" if there isn't one.
 fn named_as(heading: Str, game: Game) -> Text {
   (_, some(rest)) = write(game).cut_text("\n{heading}: ") else return ""
-  rest.cut_text(".\n").0.words().list().join(" ")
+  one_line(rest.cut_text(".\n").0)
 }
 
 test "only a fish that has had seven nights, and isn't starving, counts for a star" {
