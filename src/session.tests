@@ -260,17 +260,27 @@ test "a strip reads the water as it is now, and not as it was that morning" {
   expect pad_for("ammonia", session.reply("test")).starts_with("light green")
 }
 
+// What a drawn game can type: each kind of action and purchase, and each way to end a day.
 table Line     | text: Str {
   feed         | "feed"
   overfeed     | "feed 30"
+  glimmerpip   | "buy glimmerpip"
   glimmerpips  | "buy 2 glimmerpips"
+  mudwhisker   | "buy mudwhisker"
   emberfin     | "buy emberfin"
   moonveil     | "buy moonveil"
+  plant        | "buy plant"
+  starter      | "buy starter"
+  strips       | "buy strips"
+  food         | "buy food"
   small_change | "change 30"
   big_change   | "change 90"
+  vacuum       | "vacuum"
   tank_rinse   | "rinse tank"
   tap_rinse    | "rinse tap"
   scrub        | "scrub"
+  use_strip    | "test"
+  look         | "look"
   undo         | "undo"
   next         | "next"
   skip         | "next 9"
@@ -375,7 +385,7 @@ test "on a morning with a fish close to death, the shop's advice stops the water
   for line in script(openings[each(0..openings.size)] + lines) {
     reply = one_line(session.reply(line))
     if session.is_over() { break }
-    if not reply.contains("close to death") { continue }
+    if not line.starts_with("next") or not reply.contains("close to death") { continue }
     expect reply.contains("You ring the shop.")
     for bedtime in ["next", "next 9"] {
       morning = one_line(do_as_the_shop_says(session, bedtime))
@@ -535,35 +545,21 @@ test "taking back a rinse that left the filter at a trickle says nothing of the 
   expect session.reply("undo") == "You take back the rinse.\n"
 }
 
-// A line, or one of the commands that those leave out.
-type Move = line(Line) | buy(Item) | vacuum | use_strip | look
-
-fn Move.text(self) -> Text {
-  match self {
-    :line(line) => line.text
-    :buy(:fish(species)) => "buy {species.name}"
-    :buy(:supply(supply)) => "buy {supply.name}"
-    :vacuum => "vacuum"
-    :use_strip => "test"
-    :look => "look"
-  }
-}
-
 // The model is never told to undo. It goes back by keeping a copy of its whole session.
-test "a game with undos goes as if the steps taken back were never typed" (moves: List<Move>) {
+test "a game with undos goes as if the steps taken back were never typed" (lines: List<Line>) {
   var session = after_typing(each("look", "next 7, next 7, next 7, next 7"))
   var model = copy session, earlier: Session? = none
-  for move in moves {
+  for line in lines {
     if session.is_over() { break }
-    reply = session.reply(move.text())
-    if move is :line(:undo) {
+    reply = session.reply(line.text)
+    if line is :undo {
       expect (reply == no_undo) == (earlier is none)
       if earlier.take() is some(restored) { model = restored }
     } else {
       before = copy model
-      expect reply == model.reply(move.text())
+      expect reply == model.reply(line.text)
       if model.game != before.game {
-        earlier = if move is :use_strip | :line(:next | :skip) { none } else { before }
+        earlier = if line is :use_strip | :next | :skip { none } else { before }
       }
     }
 
