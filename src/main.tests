@@ -2,9 +2,30 @@
 import server/scenarios { becomes_true, run_command, start_command }
 import ./helpers { one_line }
 
+with scenarios
+
 fn with_game(scene: fn()) { scenarios.run(main, autostart: false, scene) }
 
-test "each line is answered before the next is read, and quit ends the game" with scenarios {
+// All that the program prints when these commands, which are split by commas, are its input.
+fn transcript(typed: Str) -> Text {
+  var output = ""
+  with_game(() => {
+    output = run_command("", input: "{typed.replace(", ", "\n")}\n").stdout
+  })
+
+  output
+}
+
+// Finds each passage after the one before.
+fn expect_in_order(output: Str, passages: [Str]) {
+  var rest = output
+  for passage in passages {
+    expect rest.contains(passage)
+    rest = rest.cut_text(passage).1 else panic("it was just found")
+  }
+}
+
+test "each line is answered before the next is read, and quit ends the game" {
   with_game(() => {
     game = start_command("", has_terminal: true)
     expect becomes_true(1s, () => game.terminal_output().contains("== Day 1 of 42"))
@@ -15,7 +36,7 @@ test "each line is answered before the next is read, and quit ends the game" wit
   })
 }
 
-test "blank lines are ignored, and bytes that aren't text are an unknown command" with scenarios {
+test "blank lines are ignored, and bytes that aren't text are an unknown command" {
   with_game(() => {
     result = run_command("", input: concat(["\n \r\n", [0xff, 0], "\nnext"]))
     expect result.exit_code == 0 and result.stderr == ""
@@ -24,223 +45,181 @@ test "blank lines are ignored, and bytes that aren't text are an unknown command
   })
 }
 
-test "the program takes no arguments" with scenarios {
+test "the program takes no arguments" {
   with_game(() => {
     expect run_command("--help").stdout.contains("usage")
     expect run_command("x").exit_code == 2
   })
 }
 
-test "the chart comes at the end, however the game ends" with scenarios {
-  ending = each("", "quit\nfeed 1\n", "next 99\n".repeat(7))
-  with_game(() => {
-    output = run_command("", input: "feed 5\nnext 3\n{ending}").stdout
-    (game, some(review)) = output.cut_text("WHAT YOU COULDN'T SEE") else panic("no review")
-    expect not game.contains("mg/L") and review.contains("AMMONIA")
-    expect review.contains("STARS") == ending.starts_with("next")
-  })
+test "the chart comes at the end, however the game ends" {
+  ending = each("", ", quit, feed 1", ", next 99".repeat(7))
+  output = transcript("feed 5, next 3{ending}")
+  (game, some(review)) = output.cut_text("WHAT YOU COULDN'T SEE") else panic("no review")
+  expect not game.contains("mg/L") and review.contains("AMMONIA")
+  expect review.contains("STARS") == ending.contains("next")
 }
 
-test "the README's careless game warns, then kills, and then says why" with scenarios {
-  with_game(() => {
-    output = run_command("", input: "buy 5 emberfins\n{"feed\nnext\n".repeat(4)}").stdout
-    var rest = one_line(output)
-    for passage in [
-      "Your wish list is taped to the wall: 3 glimmerpips, 2 mudwhiskers, 2 emberfins and 1 moonveil.",
-      "Do as much as you like each day",
-      "== Day 4 of 42 ==",
-      "! Ash, Cinder, Flint, Scorch and Tinder the emberfins are lying on the gravel",
-      "x Ash the emberfin died in the night.",
-      "== Day 5 of 42 ==",
-      "WHAT YOU COULDN'T SEE",
-      "died │ 5│",
-      "WHERE THE NITROGEN WENT (mg) Came in 270.032 food 120.000 new fish 150.000",
-      "dead fish 150.000",
-      "On the night of day 4, ammonia killed Ash, Cinder, Flint, Scorch and Tinder.",
-    ] {
-      expect rest.contains(passage)
-      rest = "{rest.cut_text(passage).1 else panic("it was just found")}"
-    }
-  })
+test "the README's careless game warns, then kills, and then says why" {
+  output = transcript("buy 5 emberfins{", feed, next".repeat(4)}")
+  expect_in_order(one_line(output), [
+    "Your wish list is taped to the wall: 3 glimmerpips, 2 mudwhiskers, 2 emberfins and 1 moonveil.",
+    "Do as much as you like each day",
+    "== Day 4 of 42 ==",
+    "! Ash, Cinder, Flint, Scorch and Tinder the emberfins are lying on the gravel",
+    "x Ash the emberfin died in the night.",
+    "== Day 5 of 42 ==",
+    "WHAT YOU COULDN'T SEE",
+    "died │ 5│",
+    "WHERE THE NITROGEN WENT (mg) Came in 270.032 food 120.000 new fish 150.000",
+    "dead fish 150.000",
+    "On the night of day 4, ammonia killed Ash, Cinder, Flint, Scorch and Tinder.",
+  ])
 }
 
-test "a game with no moves has no chart" with scenarios {
+test "a game with no moves has no chart" {
   with_game(() => {
     expect run_command("").stdout.ends_with("nothing to chart.\n")
   })
 }
 
-test "the chart marks the water that killed a moonveil as harmful" with scenarios {
-  with_game(() => {
-    output = run_command("", input: "buy moonveil\n{"feed 3\nchange 50\nnext\n".repeat(12)}").stdout
-    expect output.contains("ammonia killed Opal")
-    expect output.contains("━")
-  })
+test "the chart marks the water that killed a moonveil as harmful" {
+  output = transcript("buy moonveil{", feed 3, change 50, next".repeat(12)}")
+  expect output.contains("ammonia killed Opal")
+  expect output.contains("━")
 }
 
-test "quitting after a water change doesn't pass off clean water as the next morning's"
-    with scenarios {
-  with_game(() => {
-    played = "feed 100\nnext 2\nchange 100\n"
-    expect run_command("", input: "{played}next\n").stdout.contains("harmful to most │━━━│")
+test "quitting after a water change doesn't pass off clean water as the next morning's" {
+  played = "feed 100, next 2, change 100"
+  expect transcript("{played}, next").contains("harmful to most │━━━│")
 
-    output = run_command("", input: "{played}quit\n").stdout
-    expect output.contains("harmful to most │━━·│")
-    expect one_line(output).contains("You stopped during day 3,")
-  })
+  output = transcript("{played}, quit")
+  expect output.contains("harmful to most │━━·│")
+  expect one_line(output).contains("You stopped during day 3,")
 }
 
-test "the shop says how to save dying fish, and that saves them" with scenarios {
-  with_game(() => {
-    input = "buy 5 emberfins\n{"feed\nnext\n".repeat(3)}look\nchange 100\nvacuum\nlook\nnext\n"
-    output = run_command("", input: input).stdout
-    dying = """
-        ! Ash, Cinder, Flint, Scorch and Tinder the emberfins are lying on the
-            gravel with raw red gills, close to death.
-      You ring the shop. "No food today, since it turns into ammonia. Change all of
-      the water at once, with change 100, and vacuum until the gravel is clean."
+test "the shop says how to save dying fish, and that saves them" {
+  output =
+    transcript("buy 5 emberfins, {"feed, next, ".repeat(3)}look, change 100, vacuum, look, next")
+  dying = """
+      ! Ash, Cinder, Flint, Scorch and Tinder the emberfins are lying on the
+          gravel with raw red gills, close to death.
+    You ring the shop. "No food today, since it turns into ammonia. Change all of
+    the water at once, with change 100, and vacuum until the gravel is clean."
 
 
-      """
-    expect output.count(dying) == 3 and output.count("You ring") == 3
-    expect output.contains("== Day 5 of 42") and not output.contains("in the night")
-  })
+    """
+  expect output.count(dying) == 3 and output.count("You ring") == 3
+  expect output.contains("== Day 5 of 42") and not output.contains("in the night")
 }
 
-test "a starving or dying fish that's hiding is said not to eat" with scenarios {
-  with_game(() => {
-    input = "buy moonveil\nnext 6\nchange 60\nnext\nfeed 100\nnext\nchange 60\nnext\n"
-    output = run_command("", input: input).stdout
-    starving = """
-        ! Opal the moonveil is too weak to do more than drift, and starving, and
-            won't eat after yesterday's upheaval.
+test "a starving or dying fish that's hiding is said not to eat" {
+  output = transcript("buy moonveil, next 6, change 60, next, feed 100, next, change 60, next")
+  starving = """
+      ! Opal the moonveil is too weak to do more than drift, and starving, and
+          won't eat after yesterday's upheaval.
 
-      You drop in 100 pinches. It all sinks into the gravel.
-      """
-    dying = """
-        ! Opal the moonveil is lying on the gravel with raw red gills, close to
-            death, and starving, and won't eat after yesterday's upheaval.
-      You ring the shop. "No food today, since it turns into ammonia. Change all of
-      the water at once, with change 100, and vacuum until the gravel is clean.
-      Rinse that sponge too, in tank water." But a starving fish may not survive the
-      fast.
+    You drop in 100 pinches. It all sinks into the gravel.
+    """
+  dying = """
+      ! Opal the moonveil is lying on the gravel with raw red gills, close to
+          death, and starving, and won't eat after yesterday's upheaval.
+    You ring the shop. "No food today, since it turns into ammonia. Change all of
+    the water at once, with change 100, and vacuum until the gravel is clean.
+    Rinse that sponge too, in tank water." But a starving fish may not survive the
+    fast.
 
-      WHAT YOU COULDN'T SEE
-      """
-    expect output.contains(starving) and output.contains(dying)
-    expect output.count("upheaval") == 2 and output.count("You ring") == 1
-  })
+    WHAT YOU COULDN'T SEE
+    """
+  expect output.contains(starving) and output.contains(dying)
+  expect output.count("upheaval") == 2 and output.count("You ring") == 1
 }
 
-test "skipping stops on a morning when the fish are hiding" with scenarios {
-  with_game(() => {
-    output = run_command("", input: "buy 2 glimmerpips\nfeed\nchange 60\nnext 5\nnext\n").stdout
-    mornings = """
-      1 day goes by.
-      == Day 2 of 42 == $16, 4 strips, 198 pinches of food
-      The glass is spotless, and the gravel is clean. The filter sponge is white.
-          Pip and Dot the glimmerpips are hiding after yesterday's upheaval, and
-            won't eat today.
+test "skipping stops on a morning when the fish are hiding" {
+  output = transcript("buy 2 glimmerpips, feed, change 60, next 5, next")
+  mornings = """
+    1 day goes by.
+    == Day 2 of 42 == $16, 4 strips, 198 pinches of food
+    The glass is spotless, and the gravel is clean. The filter sponge is white.
+        Pip and Dot the glimmerpips are hiding after yesterday's upheaval, and
+          won't eat today.
 
-      == Day 3 of 42 == $16, 4 strips, 198 pinches of food
-      """
-    expect output.contains(mornings) and output.contains("FISH in trouble │  │")
-  })
+    == Day 3 of 42 == $16, 4 strips, 198 pinches of food
+    """
+  expect output.contains(mornings) and output.contains("FISH in trouble │  │")
 }
 
-test "a wish list that's never fed wins no stars" with scenarios {
-  with_game(() => {
-    shopping = "buy 3 glimmerpips\nbuy 2 mudwhiskers\nbuy 2 emberfins\nbuy moonveil\n"
-    output = run_command("", input: "{"next 7\n".repeat(5)}{shopping}next 7\nnext\n").stdout
-    verdict = """
-      YOU WON 0 OF 3 STARS
-        ☆ missed  Every fish on your wish list has lived in the tank for a week.
-        ☆ missed  You kept fish for a week or more, and none died.
-        ☆ missed  Your fish could go another week on food alone, with no distress.
-      Starving on the last morning, and so not counted: Pip, Dot, Fizz, Barnaby,
-      Mabel, Ash, Cinder and Opal.
-      You tell the woman at the shop. "Nearly everyone's first tank goes like that,"
-      she says. "Now you know why."
+test "a wish list that's never fed wins no stars" {
+  shopping = "buy 3 glimmerpips, buy 2 mudwhiskers, buy 2 emberfins, buy moonveil"
+  output = transcript("{"next 7, ".repeat(5)}{shopping}, next 7, next")
+  verdict = """
+    YOU WON 0 OF 3 STARS
+      ☆ missed  Every fish on your wish list has lived in the tank for a week.
+      ☆ missed  You kept fish for a week or more, and none died.
+      ☆ missed  Your fish could go another week on food alone, with no distress.
+    Starving on the last morning, and so not counted: Pip, Dot, Fizz, Barnaby,
+    Mabel, Ash, Cinder and Opal.
+    You tell the woman at the shop. "Nearly everyone's first tank goes like that,"
+    she says. "Now you know why."
 
-      """
-    expect output.ends_with(verdict)
-  })
+    """
+  expect output.ends_with(verdict)
 }
 
-test "a fish that has got over its distress by the last morning wins the third star"
-    with scenarios {
-  with_game(() => {
-    input = "{"next 7\n".repeat(3)}buy 2 plants\nbuy glimmerpip\nfeed\nnext 7\nfeed\nnext 7\n"
-      + "feed\nnext 3\nfeed 30\nnext\nfeed\nnext\nnext\nfeed\nnext\n"
-    verdict = """
-      YOU WON 2 OF 3 STARS
-        ☆ missed  Every fish on your wish list has lived in the tank for a week.
-        ★ won     You kept fish for a week or more, and none died.
-        ★ won     Your fish could go another week on food alone, with no distress.
-      You tell the woman at the shop. "Not bad at all," she says. "You're very
-      nearly a fishkeeper."
+test "a fish that has got over its distress by the last morning wins the third star" {
+  typed = "{"next 7, ".repeat(3)}buy 2 plants, buy glimmerpip, feed, next 7, feed, next 7, "
+    + "feed, next 3, feed 30, next, feed, next, next, feed, next"
+  verdict = """
+    YOU WON 2 OF 3 STARS
+      ☆ missed  Every fish on your wish list has lived in the tank for a week.
+      ★ won     You kept fish for a week or more, and none died.
+      ★ won     Your fish could go another week on food alone, with no distress.
+    You tell the woman at the shop. "Not bad at all," she says. "You're very
+    nearly a fishkeeper."
 
-      """
-    expect run_command("", input: input).stdout.ends_with(verdict)
-  })
+    """
+  expect transcript(typed).ends_with(verdict)
 }
 
-test "a change warns if it frightens the old fish, though not the new one" with scenarios {
-  with_game(() => {
-    input = "buy glimmerpip\nchange 30\nbuy mudwhisker\nchange 30\nnext\n"
-    ending = """
-      You siphon off 30% of the water, and refill. The fish bolt for cover.
+test "a change warns if it frightens the old fish, though not the new one" {
+  output = transcript("buy glimmerpip, change 30, buy mudwhisker, change 30, next")
+  ending = """
+    You siphon off 30% of the water, and refill. The fish bolt for cover.
 
-      == Day 2 of 42 == $15, 4 strips, 200 pinches of food
-      The glass is spotless, and the gravel is clean. The filter sponge is white.
-          Pip the glimmerpip is hiding after yesterday's upheaval, and won't eat
-            today.
-          Barnaby the mudwhisker is pushing a pebble the length of the tank.
-      """
-    output = run_command("", input: input).stdout
-    expect output.contains(ending) and output.count("bolt") == 1
-  })
+    == Day 2 of 42 == $15, 4 strips, 200 pinches of food
+    The glass is spotless, and the gravel is clean. The filter sponge is white.
+        Pip the glimmerpip is hiding after yesterday's upheaval, and won't eat
+          today.
+        Barnaby the mudwhisker is pushing a pebble the length of the tank.
+    """
+  expect output.contains(ending) and output.count("bolt") == 1
 }
 
-test "two emberfins share a short meal, so that neither has to beg" with scenarios {
-  with_game(() => {
-    morning = """
-      == Day 3 of 42 == $12, 4 strips, 198 pinches of food
-      The glass is spotless, and the gravel is clean. The filter sponge is white.
-          Ash and Cinder the emberfins are patrolling the front glass, fins
-            spread.
-      """
-    expect run_command("", input: "buy 2 emberfins\nfeed 2\nnext\nnext\n").stdout.contains(morning)
-  })
+test "two emberfins share a short meal, so that neither has to beg" {
+  morning = """
+    == Day 3 of 42 == $12, 4 strips, 198 pinches of food
+    The glass is spotless, and the gravel is clean. The filter sponge is white.
+        Ash and Cinder the emberfins are patrolling the front glass, fins
+          spread.
+    """
+  expect transcript("buy 2 emberfins, feed 2, next, next").contains(morning)
 }
 
-test "mudwhiskers look pale on the morning after their distress" with scenarios {
-  with_game(() => {
-    input = "buy 5 mudwhiskers\nfeed\nnext\nfeed\nnext\nchange 50\nnext\n"
-    morning = """
-      == Day 4 of 42 == $5, 4 strips, 180 pinches of food
-      The glass is spotless, and the gravel is clean. The filter sponge is white.
-          Barnaby, Mabel, Grub, Humphrey and Doris the mudwhiskers are breathing
-            more easily, but still pale.
-      """
-    expect run_command("", input: input).stdout.contains(morning)
-  })
+test "mudwhiskers look pale on the morning after their distress" {
+  typed = "buy 5 mudwhiskers, feed, next, feed, next, change 50, next"
+  morning = """
+    == Day 4 of 42 == $5, 4 strips, 180 pinches of food
+    The glass is spotless, and the gravel is clean. The filter sponge is white.
+        Barnaby, Mabel, Grub, Humphrey and Doris the mudwhiskers are breathing
+          more easily, but still pale.
+    """
+  expect transcript(typed).contains(morning)
 }
 
-// Types these commands, which are split by commas, and finds each passage after the one before.
-fn expect_in_order(typed: Str, passages: [Str]) {
-  with_game(() => {
-    var rest = run_command("", input: typed.replace(", ", "\n")).stdout
-    for passage in passages {
-      expect rest.contains(passage)
-      rest = "{rest.cut_text(passage).1 else panic("it was just found")}"
-    }
-  })
-}
-
-test "a vacuuming leaves a filter slow, and a rinse in tank water clears it" with scenarios {
-  typed = "feed 20, next 7, vacuum, rinse, rinse sponge, rinse tank, look, vacuum, next"
-  expect_in_order(typed, [
+test "a vacuuming leaves a filter slow, and a rinse in tank water clears it" {
+  output =
+    transcript("feed 20, next 7, vacuum, rinse, rinse sponge, rinse tank, look, vacuum, next")
+  expect_in_order(output, [
     """
         vacuum          a quick tidy of the gravel and the glass
         rinse tank|tap  wash the filter sponge, in tank water or under the tap
@@ -291,106 +270,105 @@ test "a vacuuming leaves a filter slow, and a rinse in tank water clears it" wit
       """,
   ])
 
-  with_game(() => {
-    expect not run_command("", input: typed.replace(", ", "\n")).stdout.contains("Sludge slowed")
-  })
+  expect not output.contains("Sludge slowed")
 }
 
-test "skipping stops as the filter clogs, and a trickle takes more than one tank rinse"
-    with scenarios {
-  expect_in_order(
-    "feed 200, next, next 5, next 3, r tank, look, rinse tap, rinse tank, look, next, quit",
-    [
-      """
-        1 day goes by.
-        == Day 3 of 42 == $20, 4 strips, 0 pinches of food
-        The glass is spotless, and the gravel is thick with rotting muck. The filter
-        sponge is white. The filter is down to a trickle.
-            There are no fish.
-
-        3 days go by.
-        """,
-      """
-        You squeeze the sponge out in a bucket of tank water, and refill. The filter
-        is running slowly.
-        """,
-      """
-        You run the sponge under the tap. It smells of chlorine.
-
-        You squeeze the sponge out in a bucket of tank water, and refill.
-        """,
-      """
-             changed water │     2│ 3: up to 30%
-        vacuumed, SCRUBBED │      │
-             rinsed sponge │     T│ T: tap
-                    tested │      │
-                           ├──────┤
-               filter flow │▄▁▁▁▁█│ █ full
-        """,
-      """
-        Went out                          144.623
-          water changes           49.351
-          rinsing                 95.272
-        Still in the tank                 455.425
-          ammonia                239.749
-          nitrite                  0.050
-          ammonia eaters           0.006
-          nitrite eaters           0.006
-          muck                   204.834
-          sludge                  10.780
-        """,
-    ],
+test "skipping stops as the filter clogs, and a trickle takes more than one tank rinse" {
+  output = transcript(
+    "feed 200, next, next 5, next 3, r tank, look, rinse tap, rinse tank, look, next, quit"
   )
+
+  expect_in_order(output, [
+    """
+      1 day goes by.
+      == Day 3 of 42 == $20, 4 strips, 0 pinches of food
+      The glass is spotless, and the gravel is thick with rotting muck. The filter
+      sponge is white. The filter is down to a trickle.
+          There are no fish.
+
+      3 days go by.
+      """,
+    """
+      You squeeze the sponge out in a bucket of tank water, and refill. The filter
+      is running slowly.
+      """,
+    """
+      You run the sponge under the tap. It smells of chlorine.
+
+      You squeeze the sponge out in a bucket of tank water, and refill.
+      """,
+    """
+           changed water │     2│ 3: up to 30%
+      vacuumed, SCRUBBED │      │
+           rinsed sponge │     T│ T: tap
+                  tested │      │
+                         ├──────┤
+             filter flow │▄▁▁▁▁█│ █ full
+      """,
+    """
+      Went out                          144.623
+        water changes           49.351
+        rinsing                 95.272
+      Still in the tank                 455.425
+        ammonia                239.749
+        nitrite                  0.050
+        ammonia eaters           0.006
+        nitrite eaters           0.006
+        muck                   204.834
+        sludge                  10.780
+      """,
+  ])
 }
 
-test "a tank rinse and a scrub can frighten a fish, and a tap rinse doesn't" with scenarios {
-  expect_in_order(
+test "a tank rinse and a scrub can frighten a fish, and a tap rinse doesn't" {
+  output = transcript(
     "buy glimmerpip, change 40, rinse tank, next, change 41, rinse tank, next, rinse tap, "
-      + "next, scrub, next",
-    [
-      """
-        You siphon off 40% of the water, and refill.
-
-        You squeeze the sponge out in a bucket of tank water, and refill.
-
-        == Day 2 of 42 == $18, 4 strips, 200 pinches of food
-        """,
-      """
-        You siphon off 41% of the water, and refill.
-
-        You squeeze the sponge out in a bucket of tank water, and refill. The fish
-        bolt for cover.
-        """,
-      """
-            Pip the glimmerpip is hiding after yesterday's upheaval, and won't eat
-              today.
-
-        You run the sponge under the tap. It smells of chlorine.
-
-        == Day 4 of 42 == $18, 4 strips, 200 pinches of food
-        """,
-      """
-            Pip the glimmerpip is begging at the glass.
-
-        Everything goes into buckets. You scour the glass, boil the gravel, and run
-        the sponge under the hot tap until it's white. The tank has never looked
-        better. The fish bolt for cover.
-        """,
-      """
-             changed water │56 +│ 3: up to 30%
-        vacuumed, SCRUBBED │   S│
-             rinsed sponge │rrT │ T: tap
-                    tested │    │
-                           ├────┤
-               filter flow │████│ █ full
-        """,
-      """
-        Went out                          0.022
-          rinsing                 0.014
-          scrubbing               0.008
-        """,
-    ],
+      + "next, scrub, next"
   )
+
+  expect_in_order(output, [
+    """
+      You siphon off 40% of the water, and refill.
+
+      You squeeze the sponge out in a bucket of tank water, and refill.
+
+      == Day 2 of 42 == $18, 4 strips, 200 pinches of food
+      """,
+    """
+      You siphon off 41% of the water, and refill.
+
+      You squeeze the sponge out in a bucket of tank water, and refill. The fish
+      bolt for cover.
+      """,
+    """
+          Pip the glimmerpip is hiding after yesterday's upheaval, and won't eat
+            today.
+
+      You run the sponge under the tap. It smells of chlorine.
+
+      == Day 4 of 42 == $18, 4 strips, 200 pinches of food
+      """,
+    """
+          Pip the glimmerpip is begging at the glass.
+
+      Everything goes into buckets. You scour the glass, boil the gravel, and run
+      the sponge under the hot tap until it's white. The tank has never looked
+      better. The fish bolt for cover.
+      """,
+    """
+           changed water │56 +│ 3: up to 30%
+      vacuumed, SCRUBBED │   S│
+           rinsed sponge │rrT │ T: tap
+                  tested │    │
+                         ├────┤
+             filter flow │████│ █ full
+      """,
+    """
+      Went out                          0.022
+        rinsing                 0.014
+        scrubbing               0.008
+      """,
+  ])
 }
 
 // A patient game, up to bedtime on day 32. The filter will be running slowly on day 35.
@@ -400,460 +378,468 @@ const patient_start: Text =
     + "next 5, buy 2 mudwhiskers, buy 3 plants, feed, next 4, feed, next 3, "
     + "buy 2 emberfins, feed"
 
-test "with no rinse, fish in distress on the last morning lose the third star" with scenarios {
-  expect_in_order(
+test "with no rinse, fish in distress on the last morning lose the third star" {
+  output = transcript(
     patient_start
-      + ", next 4, feed, next 1, buy moonveil, feed, next 7, buy food, feed, next 4, feed, next 1",
-    [
-      """
-        3 days go by.
-        == Day 35 of 42 == $11, 4 strips, 58 pinches of food
-        There's a green haze on the glass, and the gravel is grubby. The filter sponge
-        is brown and slimy. The filter is running slowly. The greenery is turning into
-        """,
-      """
-        3 days go by.
-        The woman at the shop has a tip. "Your filter will go on clogging after the
-        holidays. Rinse the sponge in tank water on day 42, even if it isn't slow."
-        == Day 42 of 42 == $2, 4 strips, 157 pinches of food
-        The glass is furred with green, and the gravel is grubby. The filter sponge is
-        brown and slimy. The filter is down to a trickle. The greenery is turning into
-        """,
-      "filter flow │█████████████████████████████████▄▄▄▄▄▄▄▁▁│ █ full",
-      """
-        YOU WON 2 OF 3 STARS
-          ★ won     Every fish on your wish list has lived in the tank for a week.
-          ★ won     You kept fish for a week or more, and none died.
-          ☆ missed  Your fish could go another week on food alone, with no distress.
-        In distress on the last morning: Ash, Cinder and Opal.
-        You tell the woman at the shop. "Not bad at all," she says. "You're very
-        nearly a fishkeeper."
-        """,
-    ],
+      + ", next 4, feed, next 1, buy moonveil, feed, next 7, buy food, feed, next 4, feed, next 1"
   )
+
+  expect_in_order(output, [
+    """
+      3 days go by.
+      == Day 35 of 42 == $11, 4 strips, 58 pinches of food
+      There's a green haze on the glass, and the gravel is grubby. The filter sponge
+      is brown and slimy. The filter is running slowly. The greenery is turning into
+      """,
+    """
+      3 days go by.
+      The woman at the shop has a tip. "Your filter will go on clogging after the
+      holidays. Rinse the sponge in tank water on day 42, even if it isn't slow."
+      == Day 42 of 42 == $2, 4 strips, 157 pinches of food
+      The glass is furred with green, and the gravel is grubby. The filter sponge is
+      brown and slimy. The filter is down to a trickle. The greenery is turning into
+      """,
+    "filter flow │█████████████████████████████████▄▄▄▄▄▄▄▁▁│ █ full",
+    """
+      YOU WON 2 OF 3 STARS
+        ★ won     Every fish on your wish list has lived in the tank for a week.
+        ★ won     You kept fish for a week or more, and none died.
+        ☆ missed  Your fish could go another week on food alone, with no distress.
+      In distress on the last morning: Ash, Cinder and Opal.
+      You tell the woman at the shop. "Not bad at all," she says. "You're very
+      nearly a fishkeeper."
+      """,
+  ])
 }
 
-test "a patient game wins every star, with its slow filter rinsed in tank water" with scenarios {
-  expect_in_order(
+test "a patient game wins every star, with its slow filter rinsed in tank water" {
+  output = transcript(
     patient_start
       + ", next 4, rinse tank, feed, next 1, buy moonveil, feed, next 7, buy food, feed, "
-      + "next 4, rinse tank, feed, next 2",
-    [
-      """
-        2 days go by.
-        == Day 41 of 42 == $2, 4 strips, 172 pinches of food
-        The glass is furred with green, and the gravel is grubby. The filter sponge is
-        brown and slimy. The filter is running slowly. The greenery is turning into a
-        """,
-      """
-             rinsed sponge │                                  r     r │ T: tap
-                    tested │                                          │
-                           ├──────────────────────────────────────────┤
-               filter flow │█████████████████████████████████▄█████▄██│ █ full
-        """,
-      """
-        Went out                            205.139
-          water changes          157.542
-          rinsing                 34.766
-          gas from the gravel     12.831
-        Still in the tank                   939.197
-          nitrate                126.398
-          ammonia eaters          16.058
-          nitrite eaters          15.164
-          fish                   220.000
-          muck                    71.268
-          sludge                  12.900
-        """,
-      """
-        YOU WON 3 OF 3 STARS
-          ★ won     Every fish on your wish list has lived in the tank for a week.
-          ★ won     You kept fish for a week or more, and none died.
-          ★ won     Your fish could go another week on food alone, with no distress.
-        You tell the woman at the shop. "You don't keep fish," she says. "You keep
-        bacteria." She means it as praise.
-        """,
-    ],
+      + "next 4, rinse tank, feed, next 2"
   )
+
+  expect_in_order(output, [
+    """
+      2 days go by.
+      == Day 41 of 42 == $2, 4 strips, 172 pinches of food
+      The glass is furred with green, and the gravel is grubby. The filter sponge is
+      brown and slimy. The filter is running slowly. The greenery is turning into a
+      """,
+    """
+           rinsed sponge │                                  r     r │ T: tap
+                  tested │                                          │
+                         ├──────────────────────────────────────────┤
+             filter flow │█████████████████████████████████▄█████▄██│ █ full
+      """,
+    """
+      Went out                            205.139
+        water changes          157.542
+        rinsing                 34.766
+        gas from the gravel     12.831
+      Still in the tank                   939.197
+        nitrate                126.398
+        ammonia eaters          16.058
+        nitrite eaters          15.164
+        fish                   220.000
+        muck                    71.268
+        sludge                  12.900
+      """,
+    """
+      YOU WON 3 OF 3 STARS
+        ★ won     Every fish on your wish list has lived in the tank for a week.
+        ★ won     You kept fish for a week or more, and none died.
+        ★ won     Your fish could go another week on food alone, with no distress.
+      You tell the woman at the shop. "You don't keep fish," she says. "You keep
+      bacteria." She means it as praise.
+      """,
+  ])
 }
 
-test "a rinse under the tap kills fish, and the lessons say why" with scenarios {
-  expect_in_order(
+test "a rinse under the tap kills fish, and the lessons say why" {
+  output = transcript(
     patient_start
       + ", next 4, rinse tap, feed, next 1, buy moonveil, change 50, feed, next 7, change 50, "
       + "feed, next 6, change 50, buy food, feed, next 5, change 50, feed, next 4, feed, next 3, "
-      + "change 50, feed, next 2",
-    [
-      """
-             rinsed sponge │                                  T       │ T: tap
-                    tested │                                          │
-                           ├──────────────────────────────────────────┤
-               filter flow │█████████████████████████████████▄███████▄│ █ full
-        """,
-      "rinsing                 36.597",
-      """
-          - On day 35 the tap's chlorine killed 15.6 mg of bacteria. Tank water would
-            have spared most of them.
-          - On the night of day 38, ammonia killed Opal.
-          - On the night of day 39, ammonia killed Ash and Cinder.
-
-        YOU WON 1 OF 3 STARS
-        """,
-    ],
+      + "change 50, feed, next 2"
   )
+
+  expect_in_order(output, [
+    """
+           rinsed sponge │                                  T       │ T: tap
+                  tested │                                          │
+                         ├──────────────────────────────────────────┤
+             filter flow │█████████████████████████████████▄███████▄│ █ full
+      """,
+    "rinsing                 36.597",
+    """
+        - On day 35 the tap's chlorine killed 15.6 mg of bacteria. Tank water would
+          have spared most of them.
+        - On the night of day 38, ammonia killed Opal.
+        - On the night of day 39, ammonia killed Ash and Cinder.
+
+      YOU WON 1 OF 3 STARS
+      """,
+  ])
 }
 
-test "vacuuming in place of a rinse only puts the trouble off until the extra week" with scenarios {
-  expect_in_order(
+test "vacuuming in place of a rinse only puts the trouble off until the extra week" {
+  output = transcript(
     patient_start
       + ", next 3, vacuum, feed, next 1, buy moonveil, feed, next 6, buy food, feed, next 3, "
-      + "vacuum, feed, next 1",
-    [
-      """
-        You vacuum the gravel and wipe the glass.
-
-        You drop in 11 pinches. Every flake is eaten.
-        """,
-      """
-        YOU WON 2 OF 3 STARS
-          ★ won     Every fish on your wish list has lived in the tank for a week.
-          ★ won     You kept fish for a week or more, and none died.
-          ☆ missed  Your fish could go another week on food alone, with no distress.
-        On food alone, Ash would suffer from ammonia after 3 nights. Sludge would be
-        slowing the filter by then.
-        You tell the woman at the shop. "Not bad at all," she says. "You're very
-        nearly a fishkeeper."
-        """,
-    ],
+      + "vacuum, feed, next 1"
   )
+
+  expect_in_order(output, [
+    """
+      You vacuum the gravel and wipe the glass.
+
+      You drop in 11 pinches. Every flake is eaten.
+      """,
+    """
+      YOU WON 2 OF 3 STARS
+        ★ won     Every fish on your wish list has lived in the tank for a week.
+        ★ won     You kept fish for a week or more, and none died.
+        ☆ missed  Your fish could go another week on food alone, with no distress.
+      On food alone, Ash would suffer from ammonia after 3 nights. Sludge would be
+      slowing the filter by then.
+      You tell the woman at the shop. "Not bad at all," she says. "You're very
+      nearly a fishkeeper."
+      """,
+  ])
 }
 
-test "a hungry fish that hides on the last morning would starve in the extra week" with scenarios {
-  expect_in_order(
+test "a hungry fish that hides on the last morning would starve in the extra week" {
+  output = transcript(
     "next 7, next 7, next 7, next 7, next 4, buy glimmerpip, feed, next 3, feed, next 2, "
-      + "next 4, change 60, next",
-    [
-      """
-        You siphon off 60% of the water, and refill. The fish bolt for cover.
-
-        The holidays are over.
-        """,
-      """
-        YOU WON 1 OF 3 STARS
-          ☆ missed  Every fish on your wish list has lived in the tank for a week.
-          ★ won     You kept fish for a week or more, and none died.
-          ☆ missed  Your fish could go another week on food alone, with no distress.
-        On food alone, Pip would suffer from hunger after 1 night.
-        You tell the woman at the shop. "It's a start," she says. "Next time, let the
-        filter set the pace."
-        """,
-    ],
+      + "next 4, change 60, next"
   )
+
+  expect_in_order(output, [
+    """
+      You siphon off 60% of the water, and refill. The fish bolt for cover.
+
+      The holidays are over.
+      """,
+    """
+      YOU WON 1 OF 3 STARS
+        ☆ missed  Every fish on your wish list has lived in the tank for a week.
+        ★ won     You kept fish for a week or more, and none died.
+        ☆ missed  Your fish could go another week on food alone, with no distress.
+      On food alone, Pip would suffer from hunger after 1 night.
+      You tell the woman at the shop. "It's a start," she says. "Next time, let the
+      filter set the pace."
+      """,
+  ])
 }
 
-test "a game whose every move was taken back has no chart" with scenarios {
-  expect_in_order(
-    "undo, feed 30, undo, undo, change 80, u, vacuum, undo, buy 2 plants, undo 2, undo, quit",
-    [
-      """
-          buy [N] THING   such as: buy 2 glimmerpips
-          undo            take back the last thing you did today
-          next [N]        go to bed; with N, feed as you did today for up to N days
-        """,
-      """
-        You can only take back one step, on the same day, and never a test.
-
-        You drop in 30 pinches. It all sinks into the gravel.
-
-        You take back the feeding.
-
-        You can only take back one step, on the same day, and never a test.
-
-        You siphon off 80% of the water, and refill.
-
-        You take back the water change.
-
-        You vacuum the gravel and wipe the glass. The filter can wait.
-
-        You take back the vacuuming.
-
-        You push 2 plants into the gravel. You have $14 left.
-
-        I don't know that one. Type help for the commands.
-
-        You take back the purchase.
-
-        You switch off the lamp.
-
-        The tank is just as you found it, so there's nothing to chart.
-        """,
-    ],
+test "a game whose every move was taken back has no chart" {
+  output = transcript(
+    "undo, feed 30, undo, undo, change 80, u, vacuum, undo, buy 2 plants, undo 2, undo, quit"
   )
+
+  expect_in_order(output, [
+    """
+        buy [N] THING   such as: buy 2 glimmerpips
+        undo            take back the last thing you did today
+        next [N]        go to bed; with N, feed as you did today for up to N days
+      """,
+    """
+      You can only take back one step, on the same day, and never a test.
+
+      You drop in 30 pinches. It all sinks into the gravel.
+
+      You take back the feeding.
+
+      You can only take back one step, on the same day, and never a test.
+
+      You siphon off 80% of the water, and refill.
+
+      You take back the water change.
+
+      You vacuum the gravel and wipe the glass. The filter can wait.
+
+      You take back the vacuuming.
+
+      You push 2 plants into the gravel. You have $14 left.
+
+      I don't know that one. Type help for the commands.
+
+      You take back the purchase.
+
+      You switch off the lamp.
+
+      The tank is just as you found it, so there's nothing to chart.
+      """,
+  ])
 }
 
-test "a feeding that's taken back is left out of the ration, the chart and the accounts"
-    with scenarios {
-  expect_in_order(
+test "a feeding that's taken back is left out of the ration, the chart and the accounts" {
+  output = transcript(
     "buy 3 glimmerpips, feed 30, look, help, buy 9 moonveils, feed, rinse, undo, feed 3, "
-      + "next 3, undo, feed, undo, quit",
-    [
-      """
-        That costs $108, and you have $14.
-
-        No fish wants food now. To drop some in anyway, say how much, as in feed 2.
-
-        Try rinse tank, or rinse tap.
-
-        You take back the feeding.
-
-        You drop in 3 pinches. Every flake is eaten.
-
-        3 days go by.
-        == Day 4 of 42 == $14, 4 strips, 191 pinches of food
-        """,
-      """
-        You can only take back one step, on the same day, and never a test.
-
-        You drop in 3 pinches. Every flake is eaten.
-
-        You take back the feeding.
-        """,
-      "YOU fed │███│ █ 3 pinches",
-      """
-        Came in                          57.024
-          food                   27.000
-        """,
-    ],
+      + "next 3, undo, feed, undo, quit"
   )
+
+  expect_in_order(output, [
+    """
+      That costs $108, and you have $14.
+
+      No fish wants food now. To drop some in anyway, say how much, as in feed 2.
+
+      Try rinse tank, or rinse tap.
+
+      You take back the feeding.
+
+      You drop in 3 pinches. Every flake is eaten.
+
+      3 days go by.
+      == Day 4 of 42 == $14, 4 strips, 191 pinches of food
+      """,
+    """
+      You can only take back one step, on the same day, and never a test.
+
+      You drop in 3 pinches. Every flake is eaten.
+
+      You take back the feeding.
+      """,
+    "YOU fed │███│ █ 3 pinches",
+    """
+      Came in                          57.024
+        food                   27.000
+      """,
+  ])
 }
 
-test "a purchase that's taken back returns the money, and frees the fishes' names" with scenarios {
-  expect_in_order(
+test "a purchase that's taken back returns the money, and frees the fishes' names" {
+  output = transcript(
     "buy glimmerpip, buy 2 glimmerpips, undo, shop, buy glimmerpip, buy starter, buy strips, "
-      + "undo, buy food, undo, feed, next",
-    [
-      """
-        You carry Dot and Fizz home in a plastic bag, very carefully. You have $14
-        left.
-
-        You take back the purchase.
-
-        You have $18. The shop sells:
-        """,
-      "glimmerpip   $2  tiny, and tough as a boot; eats 1 a day; you have 1 of 3",
-      "starter      $6  a squeeze of live bacteria from the shop's oldest filter",
-      """
-        You carry Dot home in a plastic bag, very carefully. You have $16 left.
-
-        You pour the starter into the filter. You have $10 left.
-
-        That makes 8 strips. You have $8 left.
-
-        You take back the purchase.
-
-        That makes 400 pinches of food. You have $8 left.
-
-        You take back the purchase.
-
-        You drop in 2 pinches. Every flake is eaten.
-
-        == Day 2 of 42 == $10, 4 strips, 198 pinches of food
-        """,
-      """
-        Came in                          26.508
-          food                    6.000
-          new fish               20.000
-          starter bacteria        0.500
-        """,
-    ],
+      + "undo, buy food, undo, feed, next"
   )
+
+  expect_in_order(output, [
+    """
+      You carry Dot and Fizz home in a plastic bag, very carefully. You have $14
+      left.
+
+      You take back the purchase.
+
+      You have $18. The shop sells:
+      """,
+    "glimmerpip   $2  tiny, and tough as a boot; eats 1 a day; you have 1 of 3",
+    "starter      $6  a squeeze of live bacteria from the shop's oldest filter",
+    """
+      You carry Dot home in a plastic bag, very carefully. You have $16 left.
+
+      You pour the starter into the filter. You have $10 left.
+
+      That makes 8 strips. You have $8 left.
+
+      You take back the purchase.
+
+      That makes 400 pinches of food. You have $8 left.
+
+      You take back the purchase.
+
+      You drop in 2 pinches. Every flake is eaten.
+
+      == Day 2 of 42 == $10, 4 strips, 198 pinches of food
+      """,
+    """
+      Came in                          26.508
+        food                    6.000
+        new fish               20.000
+        starter bacteria        0.500
+      """,
+  ])
 }
 
-test "a water change that's taken back frightens no fish" with scenarios {
-  expect_in_order(
+test "a water change that's taken back frightens no fish" {
+  output = transcript(
     "buy 2 mudwhiskers, change 30, change 30, undo, change 20, feed, next, change 60, feed, "
-      + "undo, undo, next",
-    [
-      """
-        You siphon off 30% of the water, and refill. The fish bolt for cover.
-
-        You take back the water change.
-        """,
-      "Barnaby and Mabel the mudwhiskers are pushing a pebble",
-      """
-        You siphon off 60% of the water, and refill. The fish bolt for cover.
-
-        You drop in 4 pinches. Every flake is eaten.
-
-        You take back the feeding.
-
-        You can only take back one step, on the same day, and never a test.
-
-        == Day 3 of 42 == $14, 4 strips, 196 pinches of food
-        The glass is spotless, and the gravel is clean. The filter sponge is white.
-            Barnaby and Mabel the mudwhiskers are hiding after yesterday's upheaval,
-              and won't eat today.
-        """,
-      "changed water │56│ 3: up to 30%",
-    ],
+      + "undo, undo, next"
   )
+
+  expect_in_order(output, [
+    """
+      You siphon off 30% of the water, and refill. The fish bolt for cover.
+
+      You take back the water change.
+      """,
+    "Barnaby and Mabel the mudwhiskers are pushing a pebble",
+    """
+      You siphon off 60% of the water, and refill. The fish bolt for cover.
+
+      You drop in 4 pinches. Every flake is eaten.
+
+      You take back the feeding.
+
+      You can only take back one step, on the same day, and never a test.
+
+      == Day 3 of 42 == $14, 4 strips, 196 pinches of food
+      The glass is spotless, and the gravel is clean. The filter sponge is white.
+          Barnaby and Mabel the mudwhiskers are hiding after yesterday's upheaval,
+            and won't eat today.
+      """,
+    "changed water │56│ 3: up to 30%",
+  ])
 }
 
-test "a test can't be taken back, and a refused one doesn't count" with scenarios {
-  expect_in_order(
+test "a test can't be taken back, and a refused one doesn't count" {
+  output = transcript(
     "feed 10, next, change 50, test, undo, undo, test, test, test, vacuum, test, undo, look, "
-      + "next",
-    [
-      """
-        You can only take back one step, on the same day, and never a test.
-
-        You can only take back one step, on the same day, and never a test.
-
-        You dip a strip, and hold it against the chart on the box.
-        """,
-      """
-        You vacuum the gravel and wipe the glass. The filter can wait.
-
-        You have no strips left. The shop sells them.
-
-        You take back the vacuuming.
-
-        == Day 2 of 42 == $20, 0 strips, 190 pinches of food
-        The glass is spotless, and a little muck has settled in the gravel. The filter
-        sponge is white.
-        """,
-      """
-             changed water │ 5│ 3: up to 30%
-        vacuumed, SCRUBBED │  │
-             rinsed sponge │  │ T: tap
-                    tested │ t│
-        """,
-    ],
+      + "next"
   )
+
+  expect_in_order(output, [
+    """
+      You can only take back one step, on the same day, and never a test.
+
+      You can only take back one step, on the same day, and never a test.
+
+      You dip a strip, and hold it against the chart on the box.
+      """,
+    """
+      You vacuum the gravel and wipe the glass. The filter can wait.
+
+      You have no strips left. The shop sells them.
+
+      You take back the vacuuming.
+
+      == Day 2 of 42 == $20, 0 strips, 190 pinches of food
+      The glass is spotless, and a little muck has settled in the gravel. The filter
+      sponge is white.
+      """,
+    """
+           changed water │ 5│ 3: up to 30%
+      vacuumed, SCRUBBED │  │
+           rinsed sponge │  │ T: tap
+                  tested │ t│
+      """,
+  ])
 }
 
-test "a scrub or a rinse that's taken back spares the bacteria" with scenarios {
-  expect_in_order(
+test "a scrub or a rinse that's taken back spares the bacteria" {
+  output = transcript(
     "feed 2, rinse tank, next 7, feed 2, rinse tank, next 7, feed 2, rinse tank, next 7, "
       + "feed 2, rinse tank, next 7, scrub, buy 5 moonveils, undo, look, rinse tap, look, undo, "
-      + "look, rinse tank, undo, next, quit",
-    [
-      """
-        That costs $60, and you have $50.
-
-        You take back the scrub.
-
-        == Day 29 of 42 == $40, 4 strips, 144 pinches of food
-        There's a green haze on the glass, and the gravel is grubby. The filter sponge
-        is going beige.
-        """,
-      """
-        You run the sponge under the tap. It smells of chlorine.
-
-        == Day 29 of 42 == $40, 4 strips, 144 pinches of food
-        There's a green haze on the glass, and the gravel is grubby. The filter sponge
-        is white.
-        """,
-      """
-        You take back the rinse.
-
-        == Day 29 of 42 == $40, 4 strips, 144 pinches of food
-        There's a green haze on the glass, and the gravel is grubby. The filter sponge
-        is going beige.
-        """,
-      """
-        You squeeze the sponge out in a bucket of tank water, and refill.
-
-        You take back the rinse.
-
-        == Day 30 of 42 == $40, 4 strips, 144 pinches of food
-        """,
-      """
-        Went out                           36.886
-          water changes           11.434
-          rinsing                 22.662
-          gas from the gravel      2.790
-        Still in the tank                 131.346
-          nitrite                  8.908
-          nitrate                 67.616
-          ammonia eaters           2.475
-          nitrite eaters           3.176
-        """,
-    ],
+      + "look, rinse tank, undo, next, quit"
   )
+
+  expect_in_order(output, [
+    """
+      That costs $60, and you have $50.
+
+      You take back the scrub.
+
+      == Day 29 of 42 == $40, 4 strips, 144 pinches of food
+      There's a green haze on the glass, and the gravel is grubby. The filter sponge
+      is going beige.
+      """,
+    """
+      You run the sponge under the tap. It smells of chlorine.
+
+      == Day 29 of 42 == $40, 4 strips, 144 pinches of food
+      There's a green haze on the glass, and the gravel is grubby. The filter sponge
+      is white.
+      """,
+    """
+      You take back the rinse.
+
+      == Day 29 of 42 == $40, 4 strips, 144 pinches of food
+      There's a green haze on the glass, and the gravel is grubby. The filter sponge
+      is going beige.
+      """,
+    """
+      You squeeze the sponge out in a bucket of tank water, and refill.
+
+      You take back the rinse.
+
+      == Day 30 of 42 == $40, 4 strips, 144 pinches of food
+      """,
+    """
+      Went out                           36.886
+        water changes           11.434
+        rinsing                 22.662
+        gas from the gravel      2.790
+      Still in the tank                 131.346
+        nitrite                  8.908
+        nitrate                 67.616
+        ammonia eaters           2.475
+        nitrite eaters           3.176
+      """,
+  ])
 }
 
-test "Dad's offer stands again when his scrub is taken back, and he still pays only once"
-    with scenarios {
-  expect_in_order(
+test "Dad's offer stands again when his scrub is taken back, and he still pays only once" {
+  output = transcript(
     "next 7, next 7, next 7, next 7, scrub, undo, look, next 7, scrub, undo, scrub, scrub, "
-      + "undo, look, next 7",
-    [
-      """
-        You take back the scrub.
-
-        == Day 29 of 42 == $40, 4 strips, 200 pinches of food
-        """,
-      """
-        Dad peers into the tank. "When did you last clean that filter? There's $10 in
-        it for you if you give the whole thing a proper scrub."
-        The woman at the shop has a tip. "Your filter will go on clogging after the
-        holidays. Rinse the sponge in tank water on day 42, even if it isn't slow."
-        == Day 36 of 42 == $45, 4 strips, 200 pinches of food
-        """,
-      """
-        better. "That's more like it," says Dad, and pays $10.
-
-        You take back the scrub.
-        """,
-      "better. \"That's more like it,\" says Dad, and pays $10.",
-      """
-        You take back the scrub.
-
-        == Day 36 of 42 == $55, 4 strips, 200 pinches of food
-        """,
-      """
-        Went out                        0.278
-          water changes          0.102
-          scrubbing              0.176
-        """,
-    ],
+      + "undo, look, next 7"
   )
+
+  expect_in_order(output, [
+    """
+      You take back the scrub.
+
+      == Day 29 of 42 == $40, 4 strips, 200 pinches of food
+      """,
+    """
+      Dad peers into the tank. "When did you last clean that filter? There's $10 in
+      it for you if you give the whole thing a proper scrub."
+      The woman at the shop has a tip. "Your filter will go on clogging after the
+      holidays. Rinse the sponge in tank water on day 42, even if it isn't slow."
+      == Day 36 of 42 == $45, 4 strips, 200 pinches of food
+      """,
+    """
+      better. "That's more like it," says Dad, and pays $10.
+
+      You take back the scrub.
+      """,
+    "better. \"That's more like it,\" says Dad, and pays $10.",
+    """
+      You take back the scrub.
+
+      == Day 36 of 42 == $55, 4 strips, 200 pinches of food
+      """,
+    """
+      Went out                        0.278
+        water changes          0.102
+        scrubbing              0.176
+      """,
+  ])
 }
 
-test "a slip that's taken back changes nothing in the chart, the accounts or the lessons"
-    with scenarios {
+test "a slip that's taken back changes nothing in the chart, the accounts or the lessons" {
   slip = each("feed 30", "rinse tap", "scrub")
-  with_game(() => {
-    reviews = ["look", "{slip}, undo", slip].map(typed => {
-      output = run_command("", input: "{patient_start}, {typed}, next 2".replace(", ", "\n")).stdout
-      "{output.cut_text("WHAT YOU COULDN'T SEE").1 else panic("no review")}"
-    })
-
-    expect reviews[1] == reviews[0] and reviews[2] != reviews[0]
+  reviews = ["look", "{slip}, undo", slip].map(typed => {
+    output = transcript("{patient_start}, {typed}, next 2")
+    "{output.cut_text("WHAT YOU COULDN'T SEE").1 else panic("no review")}"
   })
+
+  expect reviews[1] == reviews[0] and reviews[2] != reviews[0]
 }
 
-test "the shop names the water change that saves a moonveil, which two halves don't"
-    with scenarios {
+test "the shop names the water change that saves a moonveil, which two halves don't" {
   (change, morning) = each(
     ("change 100", "Opal the moonveil is hiding after yesterday's upheaval"),
     ("change 50, change 50", "x Opal the moonveil died in the night."),
   )
 
-  expect_in_order(
-    "buy moonveil, buy 2 emberfins, feed, next, feed, next, feed, next, {change}, vacuum, next",
-    [
-      """
-        You ring the shop. "No food today, since it turns into ammonia. Change all of
-        the water at once, with change 100, and vacuum until the gravel is clean."
-        """,
-      morning,
-    ],
+  output = transcript(
+    "buy moonveil, buy 2 emberfins, feed, next, feed, next, feed, next, {change}, vacuum, next"
   )
+
+  expect_in_order(output, [
+    """
+      You ring the shop. "No food today, since it turns into ammonia. Change all of
+      the water at once, with change 100, and vacuum until the gravel is clean."
+      """,
+    morning,
+  ])
 }
 
-test "the empty ration of a day when the fish hid isn't repeated" with scenarios {
-  expect_in_order("buy 3 glimmerpips, change 60, feed, next, feed, next 7, feed, next 3", [
+test "the empty ration of a day when the fish hid isn't repeated" {
+  output = transcript("buy 3 glimmerpips, change 60, feed, next, feed, next 7, feed, next 3")
+  expect_in_order(output, [
     """
       No fish wants food now. To drop some in anyway, say how much, as in feed 2.
 
@@ -870,20 +856,21 @@ test "the empty ration of a day when the fish hid isn't repeated" with scenarios
   ])
 }
 
-test "no day is skipped while one fish hides, though another has eaten" with scenarios {
-  expect_in_order(
-    "buy moonveil, change 60, next, buy glimmerpip, feed, next 4, feed, next 2, feed, next 2",
-    [
-      """
-        You drop in 1 pinch. Every flake is eaten.
-
-        1 day goes by.
-        == Day 3 of 42 == $6, 4 strips, 199 pinches of food
-        """,
-      "1 day goes by.\n== Day 4 of 42 == $6, 4 strips, 194 pinches of food\n",
-      "1 day goes by.\n== Day 5 of 42 == $6, 4 strips, 189 pinches of food\n",
-    ],
+test "no day is skipped while one fish hides, though another has eaten" {
+  output = transcript(
+    "buy moonveil, change 60, next, buy glimmerpip, feed, next 4, feed, next 2, feed, next 2"
   )
+
+  expect_in_order(output, [
+    """
+      You drop in 1 pinch. Every flake is eaten.
+
+      1 day goes by.
+      == Day 3 of 42 == $6, 4 strips, 199 pinches of food
+      """,
+    "1 day goes by.\n== Day 4 of 42 == $6, 4 strips, 194 pinches of food\n",
+    "1 day goes by.\n== Day 5 of 42 == $6, 4 strips, 189 pinches of food\n",
+  ])
 }
 
 // A game that grows its bacteria with no fish, up to bedtime on day 36. The filter is rinsed on
@@ -894,29 +881,15 @@ const fishless_start: Text =
     + "feed 4, next 1, buy 3 glimmerpips, buy 2 mudwhiskers, buy 3 plants, buy food, feed, "
     + "next 4, rinse tank, feed, next 2, buy 2 emberfins, feed, next 2, buy moonveil, feed"
 
-test "sludge isn't blamed if a slow filter was always rinsed before bed" with scenarios {
-  expect_in_order(
-    fishless_start + ", next 6, rinse tank, feed, next 4, look, rinse tank, feed, next 1",
-    [
-      "filter flow │██████████▄████▄████▄████▄████▄█████▄█████│ █ full",
-      """
-        safely grows
-            bacteria.
-
-        YOU WON 3 OF 3 STARS
-        """,
-    ],
-  )
-}
-
-test "sludge is blamed for one slow night, and not before it has passed" with scenarios {
+test "sludge is blamed for one slow night, and not before it has passed" {
   (ending, lesson) = each(
     (", next", "  - Sludge slowed the filter, so less food reached the bacteria.\n"),
     ("", ""),
     (", vacuum", ""),
   )
 
-  expect_in_order("buy moonveil, feed 50, next, next 5, next 5, next 5{ending}", [
+  output = transcript("buy moonveil, feed 50, next, next 5, next 5, next 5{ending}")
+  expect_in_order(output, [
     "The filter is running slowly.",
     "    bacteria.\n{lesson}  - On the night of day 3, ammonia killed Opal.\n",
   ])
@@ -927,9 +900,9 @@ const last_rinse_tip = """
   holidays. Rinse the sponge in tank water on day 42, even if it isn't slow."
   """
 
-test "a player who skips the last rinse was warned, and is told that sludge lost the star"
-    with scenarios {
-  expect_in_order(fishless_start + ", next 7, rinse tank, feed, next 5", [
+test "a player who skips the last rinse was warned, and is told that sludge lost the star" {
+  output = transcript(fishless_start + ", next 7, rinse tank, feed, next 5")
+  expect_in_order(output, [
     "a proper scrub.\"\n{last_rinse_tip}\n== Day 36 of 42 == $14, 4 strips, 234 pinches of food\n",
     "5 days go by.\nThe holidays are over.\n",
     """
@@ -941,33 +914,42 @@ test "a player who skips the last rinse was warned, and is told that sludge lost
   ])
 }
 
-test "the tip comes again on day 42, though not for a look, and wins the third star"
-    with scenarios {
-  expect_in_order(
-    fishless_start + ", next 6, rinse tank, feed, next 4, look, rinse tank, feed, next 1",
-    [
-      "4 days go by.\n{last_rinse_tip}\n== Day 42 of 42 == $2, 4 strips, 144 pinches of food\n",
-      ".\n\n== Day 42 of 42 == $2, 4 strips, 144 pinches of food\n",
-      "YOU WON 3 OF 3 STARS",
-    ],
+test "a game that heeds the tip on day 42 wins every star, and sludge isn't blamed" {
+  output = transcript(
+    fishless_start + ", next 6, rinse tank, feed, next 4, look, rinse tank, feed, next 1"
   )
+
+  expect_in_order(output, [
+    "4 days go by.\n{last_rinse_tip}\n== Day 42 of 42 == $2, 4 strips, 144 pinches of food\n",
+    // A look doesn't repeat the tip.
+    ".\n\n== Day 42 of 42 == $2, 4 strips, 144 pinches of food\n",
+    "filter flow │██████████▄████▄████▄████▄████▄█████▄█████│ █ full",
+    // The filter was always rinsed before bed, so no lesson on sludge comes before the stars.
+    """
+      safely grows
+          bacteria.
+
+      YOU WON 3 OF 3 STARS
+      """,
+  ])
 }
 
-test "an empty tank gets the tip too, and a filter that's only new isn't said to be slow"
-    with scenarios {
-  expect_in_order(
-    "{"next 7, ".repeat(5)}look, buy 2 mudwhiskers, feed, next{", change 50, feed, next".repeat(6)}",
-    [
-      "{last_rinse_tip}\n== Day 36 of 42 == $45, 4 strips, 200 pinches of food\n",
-      "There are no fish.\n\n== Day 36 of 42",
-      "\n\n{last_rinse_tip}\n== Day 42 of 42 == $39, 4 strips, 176 pinches of food\n",
-      "On food alone, Barnaby would suffer from ammonia after 2 nights.\nYou tell the woman",
-    ],
+test "an empty tank gets the tip too, and a filter that's only new isn't said to be slow" {
+  output = transcript(
+    "{"next 7, ".repeat(5)}look, buy 2 mudwhiskers, feed, next{", change 50, feed, next".repeat(6)}"
   )
+
+  expect_in_order(output, [
+    "{last_rinse_tip}\n== Day 36 of 42 == $45, 4 strips, 200 pinches of food\n",
+    "There are no fish.\n\n== Day 36 of 42",
+    "\n\n{last_rinse_tip}\n== Day 42 of 42 == $39, 4 strips, 176 pinches of food\n",
+    "On food alone, Barnaby would suffer from ammonia after 2 nights.\nYou tell the woman",
+  ])
 }
 
-test "a peak that's just under a limit doesn't read as reaching it" with scenarios {
-  expect_in_order("feed 51, next", [
+test "a peak that's just under a limit doesn't read as reaching it" {
+  output = transcript("feed 51, next")
+  expect_in_order(output, [
     """
                  AMMONIA │▅│ 0.50 mg/L
                peak 0.45 │█│
