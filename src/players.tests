@@ -61,6 +61,21 @@ pub fn fishless() -> List<(Int, Text)> {
   plan
 }
 
+// A patient game, up to bedtime on day 32. The filter will be running slowly on day 35.
+pub const patient_start: Text =
+  "buy 3 glimmerpips, feed, next 27, feed, next 20, change 50, feed, next 19, change 50, "
+    + "feed, next 14, feed, next 13, change 50, feed, next 8, feed, next 6, change 50, feed, "
+    + "next 5, buy 2 mudwhiskers, buy 3 plants, feed, next 4, feed, next 3, "
+    + "buy 2 emberfins, feed"
+
+// A game that grows its bacteria with no fish, up to bedtime on day 36. The filter is rinsed on
+// each morning that shows it slow, as it will be on day 38.
+pub const fishless_start: Text =
+  "feed 4, next 28, feed 4, next 21, rinse tank, feed 4, next 17, feed 4, next 14, rinse tank, "
+    + "feed 4, next 12, rinse tank, feed 4, next 7, rinse tank, feed 4, next 2, change 100, "
+    + "feed 4, next 1, buy 3 glimmerpips, buy 2 mudwhiskers, buy 3 plants, buy food, feed, "
+    + "next 4, rinse tank, feed, next 2, buy 2 emberfins, feed, next 2, buy moonveil, feed"
+
 fn days_of_trouble(game: Game) -> Size {
   game.diary.count(day => not day.fish_in_trouble.is_empty())
 }
