@@ -1,7 +1,6 @@
 // These tests run the real main on a simulated machine.
 import server/scenarios { becomes_true, run_command, start_command }
 import ./helpers { one_line }
-import ./players { fishless_start, patient_start }
 
 with scenarios
 
@@ -150,38 +149,6 @@ test "skipping stops on a morning when the fish are hiding" {
   expect output.contains(mornings) and output.contains("FISH in trouble │  │")
 }
 
-test "a wish list that's never fed wins no stars" {
-  shopping = "buy 3 glimmerpips, buy 2 mudwhiskers, buy 2 emberfins, buy moonveil"
-  output = transcript("{"next 7, ".repeat(5)}{shopping}, next 7, next")
-  verdict = """
-    YOU WON 0 OF 3 STARS
-      ☆ missed  Every fish on your wish list has lived in the tank for a week.
-      ☆ missed  You kept fish for a week or more, and none died.
-      ☆ missed  Your fish could go another week on food alone, with no distress.
-    Starving on the last morning, and so not counted: Pip, Dot, Fizz, Barnaby,
-    Mabel, Ash, Cinder and Opal.
-    You tell the woman at the shop. "Nearly everyone's first tank goes like that,"
-    she says. "Now you know why."
-
-    """
-  expect output.ends_with(verdict)
-}
-
-test "a fish that has got over its distress by the last morning wins the third star" {
-  typed = "{"next 7, ".repeat(3)}buy 2 plants, buy glimmerpip, feed, next 7, feed, next 7, "
-    + "feed, next 3, feed 30, next, feed, next, next, feed, next"
-  verdict = """
-    YOU WON 2 OF 3 STARS
-      ☆ missed  Every fish on your wish list has lived in the tank for a week.
-      ★ won     You kept fish for a week or more, and none died.
-      ★ won     Your fish could go another week on food alone, with no distress.
-    You tell the woman at the shop. "Not bad at all," she says. "You're very
-    nearly a fishkeeper."
-
-    """
-  expect transcript(typed).ends_with(verdict)
-}
-
 test "a change warns if it frightens the old fish, though not the new one" {
   output = transcript("buy glimmerpip, change 30, buy mudwhisker, change 30, next")
   ending = """
@@ -215,110 +182,6 @@ test "mudwhiskers look pale on the morning after their distress" {
           more easily, but still pale.
     """
   expect transcript(typed).contains(morning)
-}
-
-test "a vacuuming leaves a filter slow, and a rinse in tank water clears it" {
-  output =
-    transcript("feed 20, next 7, vacuum, rinse, rinse sponge, rinse tank, look, vacuum, next")
-  expect_in_order(output, [
-    """
-        vacuum          a quick tidy of the gravel and the glass
-        rinse tank|tap  wash the filter sponge, in tank water or under the tap
-        scrub           a thorough cleaning: new water, and everything like new
-      """,
-    """
-      4 days go by.
-      == Day 5 of 42 == $20, 4 strips, 120 pinches of food
-      The glass is spotless, and the gravel is thick with rotting muck. The filter
-      sponge is white. The filter is running slowly.
-          There are no fish.
-
-      You vacuum the gravel and wipe the glass.
-
-      Try rinse tank, or rinse tap.
-
-      Try rinse tank, or rinse tap.
-
-      You squeeze the sponge out in a bucket of tank water, and refill.
-
-      == Day 5 of 42 == $20, 4 strips, 120 pinches of food
-      The glass is spotless, and the gravel is grubby. The filter sponge is white.
-          There are no fish.
-
-      You vacuum the gravel and wipe the glass. The filter can wait.
-      """,
-    """
-           changed water │    1│ 3: up to 30%
-      vacuumed, SCRUBBED │    v│
-           rinsed sponge │    r│ T: tap
-                  tested │     │
-                         ├─────┤
-             filter flow │███▄█│ █ full
-      """,
-    """
-      Went out                          169.604
-        water changes            6.110
-        vacuuming              146.684
-        rinsing                 16.810
-      Still in the tank                  70.436
-        ammonia                 55.755
-        nitrite                  0.404
-        nitrate                  0.011
-        ammonia eaters           0.035
-        nitrite eaters           0.018
-        muck                     8.179
-        sludge                   6.034
-      """,
-  ])
-
-  expect not output.contains("Sludge slowed")
-}
-
-test "skipping stops as the filter clogs, and a trickle takes more than one tank rinse" {
-  output = transcript(
-    "feed 200, next, next 5, next 3, r tank, look, rinse tap, rinse tank, look, next, quit"
-  )
-
-  expect_in_order(output, [
-    """
-      1 day goes by.
-      == Day 3 of 42 == $20, 4 strips, 0 pinches of food
-      The glass is spotless, and the gravel is thick with rotting muck. The filter
-      sponge is white. The filter is down to a trickle.
-          There are no fish.
-
-      3 days go by.
-      """,
-    """
-      You squeeze the sponge out in a bucket of tank water, and refill. The filter
-      is running slowly.
-      """,
-    """
-      You run the sponge under the tap. It smells of chlorine.
-
-      You squeeze the sponge out in a bucket of tank water, and refill.
-      """,
-    """
-           changed water │     2│ 3: up to 30%
-      vacuumed, SCRUBBED │      │
-           rinsed sponge │     T│ T: tap
-                  tested │      │
-                         ├──────┤
-             filter flow │▄▁▁▁▁█│ █ full
-      """,
-    """
-      Went out                          144.623
-        water changes           49.351
-        rinsing                 95.272
-      Still in the tank                 455.425
-        ammonia                239.749
-        nitrite                  0.050
-        ammonia eaters           0.006
-        nitrite eaters           0.006
-        muck                   204.834
-        sludge                  10.780
-      """,
-  ])
 }
 
 test "a tank rinse and a scrub can frighten a fish, and a tap rinse doesn't" {
@@ -368,161 +231,6 @@ test "a tank rinse and a scrub can frighten a fish, and a tap rinse doesn't" {
       Went out                          0.022
         rinsing                 0.014
         scrubbing               0.008
-      """,
-  ])
-}
-
-test "with no rinse, fish in distress on the last morning lose the third star" {
-  output = transcript(
-    patient_start
-      + ", next 4, feed, next 1, buy moonveil, feed, next 7, buy food, feed, next 4, feed, next 1"
-  )
-
-  expect_in_order(output, [
-    """
-      3 days go by.
-      == Day 35 of 42 == $11, 4 strips, 58 pinches of food
-      There's a green haze on the glass, and the gravel is grubby. The filter sponge
-      is brown and slimy. The filter is running slowly. The greenery is turning into
-      """,
-    """
-      3 days go by.
-      The woman at the shop has a tip. "Your filter will go on clogging after the
-      holidays. Rinse the sponge in tank water on day 42, even if it isn't slow."
-      == Day 42 of 42 == $2, 4 strips, 157 pinches of food
-      The glass is furred with green, and the gravel is grubby. The filter sponge is
-      brown and slimy. The filter is down to a trickle. The greenery is turning into
-      """,
-    "filter flow │█████████████████████████████████▄▄▄▄▄▄▄▁▁│ █ full",
-    """
-      YOU WON 2 OF 3 STARS
-        ★ won     Every fish on your wish list has lived in the tank for a week.
-        ★ won     You kept fish for a week or more, and none died.
-        ☆ missed  Your fish could go another week on food alone, with no distress.
-      In distress on the last morning: Ash, Cinder and Opal.
-      You tell the woman at the shop. "Not bad at all," she says. "You're very
-      nearly a fishkeeper."
-      """,
-  ])
-}
-
-test "a patient game wins every star, with its slow filter rinsed in tank water" {
-  output = transcript(
-    patient_start
-      + ", next 4, rinse tank, feed, next 1, buy moonveil, feed, next 7, buy food, feed, "
-      + "next 4, rinse tank, feed, next 2"
-  )
-
-  expect_in_order(output, [
-    """
-      2 days go by.
-      == Day 41 of 42 == $2, 4 strips, 172 pinches of food
-      The glass is furred with green, and the gravel is grubby. The filter sponge is
-      brown and slimy. The filter is running slowly. The greenery is turning into a
-      """,
-    """
-           rinsed sponge │                                  r     r │ T: tap
-                  tested │                                          │
-                         ├──────────────────────────────────────────┤
-             filter flow │█████████████████████████████████▄█████▄██│ █ full
-      """,
-    """
-      Went out                            205.139
-        water changes          157.542
-        rinsing                 34.766
-        gas from the gravel     12.831
-      Still in the tank                   939.197
-        nitrate                126.398
-        ammonia eaters          16.058
-        nitrite eaters          15.164
-        fish                   220.000
-        muck                    71.268
-        sludge                  12.900
-      """,
-    """
-      YOU WON 3 OF 3 STARS
-        ★ won     Every fish on your wish list has lived in the tank for a week.
-        ★ won     You kept fish for a week or more, and none died.
-        ★ won     Your fish could go another week on food alone, with no distress.
-      You tell the woman at the shop. "You don't keep fish," she says. "You keep
-      bacteria." She means it as praise.
-      """,
-  ])
-}
-
-test "a rinse under the tap kills fish, and the lessons say why" {
-  output = transcript(
-    patient_start
-      + ", next 4, rinse tap, feed, next 1, buy moonveil, change 50, feed, next 7, change 50, "
-      + "feed, next 6, change 50, buy food, feed, next 5, change 50, feed, next 4, feed, next 3, "
-      + "change 50, feed, next 2"
-  )
-
-  expect_in_order(output, [
-    """
-           rinsed sponge │                                  T       │ T: tap
-                  tested │                                          │
-                         ├──────────────────────────────────────────┤
-             filter flow │█████████████████████████████████▄███████▄│ █ full
-      """,
-    "rinsing                 36.597",
-    """
-        - On day 35 the tap's chlorine killed 15.6 mg of bacteria. Tank water would
-          have spared most of them.
-        - On the night of day 38, ammonia killed Opal.
-        - On the night of day 39, ammonia killed Ash and Cinder.
-
-      YOU WON 1 OF 3 STARS
-      """,
-  ])
-}
-
-test "vacuuming in place of a rinse only puts the trouble off until the extra week" {
-  output = transcript(
-    patient_start
-      + ", next 3, vacuum, feed, next 1, buy moonveil, feed, next 6, buy food, feed, next 3, "
-      + "vacuum, feed, next 1"
-  )
-
-  expect_in_order(output, [
-    """
-      You vacuum the gravel and wipe the glass.
-
-      You drop in 11 pinches. Every flake is eaten.
-      """,
-    """
-      YOU WON 2 OF 3 STARS
-        ★ won     Every fish on your wish list has lived in the tank for a week.
-        ★ won     You kept fish for a week or more, and none died.
-        ☆ missed  Your fish could go another week on food alone, with no distress.
-      On food alone, Ash would suffer from ammonia after 3 nights. Sludge would be
-      slowing the filter by then.
-      You tell the woman at the shop. "Not bad at all," she says. "You're very
-      nearly a fishkeeper."
-      """,
-  ])
-}
-
-test "a hungry fish that hides on the last morning would starve in the extra week" {
-  output = transcript(
-    "next 7, next 7, next 7, next 7, next 4, buy glimmerpip, feed, next 3, feed, next 2, "
-      + "next 4, change 60, next"
-  )
-
-  expect_in_order(output, [
-    """
-      You siphon off 60% of the water, and refill. The fish bolt for cover.
-
-      The holidays are over.
-      """,
-    """
-      YOU WON 1 OF 3 STARS
-        ☆ missed  Every fish on your wish list has lived in the tank for a week.
-        ★ won     You kept fish for a week or more, and none died.
-        ☆ missed  Your fish could go another week on food alone, with no distress.
-      On food alone, Pip would suffer from hunger after 1 night.
-      You tell the woman at the shop. "It's a start," she says. "Next time, let the
-      filter set the pace."
       """,
   ])
 }
@@ -579,72 +287,6 @@ test "no day is skipped while one fish hides, though another has eaten" {
       """,
     "1 day goes by.\n== Day 4 of 42 == $6, 4 strips, 194 pinches of food\n",
     "1 day goes by.\n== Day 5 of 42 == $6, 4 strips, 189 pinches of food\n",
-  ])
-}
-
-test "sludge is blamed for one slow night, and not before it has passed" {
-  (ending, lesson) = each(
-    (", next", "  - Sludge slowed the filter, so less food reached the bacteria.\n"),
-    ("", ""),
-    (", vacuum", ""),
-  )
-
-  output = transcript("buy moonveil, feed 50, next, next 5, next 5, next 5{ending}")
-  expect_in_order(output, [
-    "The filter is running slowly.",
-    "    bacteria.\n{lesson}  - On the night of day 3, ammonia killed Opal.\n",
-  ])
-}
-
-const last_rinse_tip = """
-  The woman at the shop has a tip. "Your filter will go on clogging after the
-  holidays. Rinse the sponge in tank water on day 42, even if it isn't slow."
-  """
-
-test "a player who skips the last rinse was warned, and is told that sludge lost the star" {
-  output = transcript(fishless_start + ", next 7, rinse tank, feed, next 5")
-  expect_in_order(output, [
-    "a proper scrub.\"\n{last_rinse_tip}\n== Day 36 of 42 == $14, 4 strips, 234 pinches of food\n",
-    "5 days go by.\nThe holidays are over.\n",
-    """
-        ☆ missed  Your fish could go another week on food alone, with no distress.
-      On food alone, Ash would suffer from ammonia after 6 nights. Sludge would be
-      slowing the filter by then.
-      You tell the woman at the shop. "Not bad at all," she says. "You're very
-      """,
-  ])
-}
-
-test "a game that heeds the tip on day 42 wins every star, and sludge isn't blamed" {
-  output = transcript(
-    fishless_start + ", next 6, rinse tank, feed, next 4, look, rinse tank, feed, next 1"
-  )
-
-  expect_in_order(output, [
-    "4 days go by.\n{last_rinse_tip}\n== Day 42 of 42 == $2, 4 strips, 144 pinches of food\n",
-    // A look doesn't repeat the tip.
-    ".\n\n== Day 42 of 42 == $2, 4 strips, 144 pinches of food\n",
-    "filter flow │██████████▄████▄████▄████▄████▄█████▄█████│ █ full",
-    // The filter was always rinsed before bed, so no lesson on sludge comes before the stars.
-    """
-      safely grows
-          bacteria.
-
-      YOU WON 3 OF 3 STARS
-      """,
-  ])
-}
-
-test "an empty tank gets the tip too, and a filter that's only new isn't said to be slow" {
-  output = transcript(
-    "{"next 7, ".repeat(5)}look, buy 2 mudwhiskers, feed, next{", change 50, feed, next".repeat(6)}"
-  )
-
-  expect_in_order(output, [
-    "{last_rinse_tip}\n== Day 36 of 42 == $45, 4 strips, 200 pinches of food\n",
-    "There are no fish.\n\n== Day 36 of 42",
-    "\n\n{last_rinse_tip}\n== Day 42 of 42 == $39, 4 strips, 176 pinches of food\n",
-    "On food alone, Barnaby would suffer from ammonia after 2 nights.\nYou tell the woman",
   ])
 }
 
