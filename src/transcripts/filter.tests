@@ -149,3 +149,38 @@ test "a rinse under the tap kills fish, and the lessons say why" {
       """,
   ])
 }
+
+test "a scrub brings the ammonia back, and the lessons say why" {
+  output = transcript(
+    "feed 2, next 7, feed 2, next 7, feed 2, next 7, rinse tank, feed 2, next 7, "
+      + "buy 2 emberfins, feed, next 3, scrub, feed, next, test, next, feed, next, test, feed, "
+      + "next, feed, next, feed, next"
+  )
+
+  expect_in_order(output, [
+    "Everything goes into buckets. You scour the glass, boil the gravel, and run",
+    """
+      == Day 27 of 42 == $27, 2 strips, 142 pinches of food
+      The glass is spotless, and the gravel is clean. The filter sponge is white.
+        ! Ash and Cinder the emberfins are darting and scraping on the stones,
+            gills red and sore.
+      """,
+    "vacuumed, SCRUBBED │                      S     │",
+    """
+                 AMMONIA │                          ▂█│ 1.19 mg/L
+               peak 1.19 │          ▁▃▄▅▆▅▄▁       ▃██│
+               on day 28 │      ▁▃▅▇████████▃     ▅███│
+                         │ ▁▃▄▆▇█████████████▆  ▆▆████│ 0
+         harmful to most │········━━━━━━━━━━·······━━━│ 0.5 or more
+        to delicate fish │·····━━━━━━━━━━━━━━·····━━━━│ 0.25 or more
+                         ├────────────────────────────┤
+          ammonia eaters │                   ▁▂▄      │ 4.0 mg
+                         │          ▁▁▁▂▂▃▄▅▇███    ▁▁│ 0
+      """,
+    "scrubbing               43.704",
+    """
+        - On day 23 you scrubbed away 3.6 mg of bacteria, all but a trace. The brown
+          slime on the sponge was what kept the water safe.
+      """,
+  ])
+}

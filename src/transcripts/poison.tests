@@ -66,3 +66,36 @@ test "mudwhiskers look pale on the morning after their distress" {
     """
   expect transcript(typed).contains(morning)
 }
+
+test "nitrite kills a moonveil in water that has no ammonia to speak of" {
+  output = transcript(
+    "feed 2, next 7, feed 2, next 7, feed 2, next 7, rinse tank, feed 2, next 7, test, "
+      + "buy moonveil, feed, next 7, test, feed, next 7, test"
+  )
+
+  expect_in_order(output, [
+    """
+        ammonia   yellow        none to speak of
+        nitrite   magenta       1.2 to 2.4 mg/L: harmful to every fish
+        nitrate   cream         none to speak of
+      """,
+    """
+        ! Opal the moonveil is barely gulping, with brown gills, close to death.
+      You ring the shop. "No food today, since it turns into ammonia. Change all of
+      the water at once, with change 100, and vacuum until the gravel is clean."
+      """,
+    """
+        x Opal the moonveil died in the night. You fetch the net.
+      == Day 24 of 42 == $23, 2 strips, 150 pinches of food
+      """,
+    """
+                 NITRITE │                     ▄██│ 1.71 mg/L
+               peak 1.71 │                   ▄████│
+               on day 23 │                ▁▄▇█████│
+                         │        ▁▁▁▂▃▄▅▇████████│ 0
+         harmful to most │················━━━━━━━━│ 0.4 or more
+        to delicate fish │··············━━━━━━━━━━│ 0.2 or more
+      """,
+    "- On the night of day 23, nitrite killed Opal.",
+  ])
+}

@@ -165,6 +165,53 @@ test "vacuuming in place of a rinse only puts the trouble off until the extra we
   ])
 }
 
+test "the verdict names nitrate, if that's what the extra week would bring" {
+  output = transcript(
+    "feed 2, next 7, feed 2, next 7, feed 2, next 7, rinse tank, feed 2, next 7, feed 2, "
+      + "next 7, rinse tank, feed 2, next 7, buy 3 moonveils, feed, next 7, feed, next 7, "
+      + "rinse tank, test, feed, next 7, feed, next 7"
+  )
+
+  expect_in_order(output, [
+    """
+                 NITRATE │                                          │ 20.00 mg/L
+               peak 6.32 │                                          │
+               on day 42 │                                        ▁▂│
+      """,
+    """
+      YOU WON 1 OF 3 STARS
+        ☆ missed  Every fish on your wish list has lived in the tank for a week.
+        ★ won     You kept fish for a week or more, and none died.
+        ☆ missed  Your fish could go another week on food alone, with no distress.
+      On food alone, Opal would suffer from nitrate after 6 nights. Sludge would be
+      slowing the filter by then.
+      """,
+  ])
+}
+
+test "the verdict names nitrite, if that's what the extra week would bring" {
+  output = transcript(
+    "next 7, next 7, next 7, feed 5, next 7, feed 5, next 7, rinse tank, feed 5, next 7, "
+      + "change 100, buy 2 mudwhiskers, rinse tank, feed, next 7, change 50, feed, next 7, "
+      + "change 50, feed, next 7, change 50, feed, next 7"
+  )
+
+  expect_in_order(output, [
+    """
+        ! Barnaby and Mabel the mudwhiskers are gasping at the surface, gills
+            turning brown.
+      """,
+    """
+      YOU WON 1 OF 3 STARS
+        ☆ missed  Every fish on your wish list has lived in the tank for a week.
+        ★ won     You kept fish for a week or more, and none died.
+        ☆ missed  Your fish could go another week on food alone, with no distress.
+      On food alone, Barnaby would suffer from nitrite after 1 night. Sludge would
+      be slowing the filter by then.
+      """,
+  ])
+}
+
 const last_rinse_tip = """
   The woman at the shop has a tip. "Your filter will go on clogging after the
   holidays. Rinse the sponge in tank water on day 42, even if it isn't slow."
