@@ -1,5 +1,6 @@
-// What each action is meant to do, for the claims in game.stet. The numbers are written out here on
-// purpose, and not shared with the code, so that a slip in one can't change the other.
+// What each action and each night is meant to do, for the claims in the other parts. The numbers
+// are written out here on purpose, and not shared with the code, so that a slip in one can't change
+// the other.
 part of game
 
 // The dollars, pinches and strips that an action gains or uses up, apart from Dad's reward.
