@@ -1,6 +1,6 @@
-// What each action and each night is meant to do, for the claims in the other parts. The numbers
-// are written out here on purpose, and not shared with the code, so that a slip in one can't change
-// the other.
+// What actions, nights and skipped days are meant to do, for the claims in the other parts. The
+// numbers are written out here on purpose, and not shared with the code, so that a slip in one
+// can't change the other.
 part of game
 
 // The dollars, pinches and strips that an action gains or uses up, apart from Dad's reward.
@@ -117,4 +117,11 @@ spec fn Day.shows(self, game: Game) -> Bool {
     and @flow == game.tank.flow()
     and @fish == game.school.size
     and @fish_in_trouble == game.school.filter(fish => fish.is_in_trouble())
+}
+
+// The morning brings pocket money, the game's end, or a fish that the player has to see.
+spec fn Game.has_news(self) -> Bool {
+  @day() is 8 | 15 | 22 | 29 | 36 or @day() > 42 or any fish in @school {
+    fish.health is :distressed(_) | :dying(_) or fish.belly() is :starving or fish.is_hiding
+  }
 }

@@ -1,15 +1,25 @@
 // Passes several days at once, for `next N`.
 part of game
 
-// Whether the morning brings something that the player has to see.
-fn Game.has_news(self) -> Bool {
-  // The claims on pass_days call this too, so its reasons are written out here.
-  claim result
-    == (@day() is 8 | 15 | 22 | 29 | 36 or @day() > 42 or any fish in @school {
-      fish.health is :distressed(_) | :dying(_) or fish.belly() is :starving or fish.is_hiding
-    })
+// How things stood when the player typed `next`.
+type Bedtime { ration: Size, flow: Flow, had_hiding_fish: Bool }
 
-  @is_over() or @is_payday() or @school.any(fish => fish.is_in_trouble() or fish.is_hiding)
+// Every reason not to skip the day that has just begun. `losses` are last night's.
+fn Game.must_stop(self, bedtime: Bedtime, losses: [Loss]) -> Bool {
+  claim result
+    == (@has_news()
+      or not losses.is_empty()
+      or @tank.flow().percent < bedtime.flow.percent
+      or bedtime.ration > @pinches
+      or bedtime.had_hiding_fish)
+
+  @is_over()
+    or @is_payday()
+    or not losses.is_empty()
+    or @school.any(fish => fish.is_in_trouble() or fish.is_hiding)
+    or @tank.flow().percent < bedtime.flow.percent
+    or bedtime.ration > @pinches
+    or bedtime.had_hiding_fish  // It ate nothing, so the ration is no guide to what it needs.
 }
 
 // A day's ration can be more than one action gives.
@@ -30,8 +40,7 @@ fn Game.give_ration(edit self, ration: Size) {
 }
 
 // Ends today, and goes on for up to `days` in all, feeding as much each day as was fed today.
-// It stops early on a morning with news, or with a slower filter. If a fish hid today, today's
-// feeding is no guide to what they need, so just one night passes. Returns the fish that died.
+// `must_stop` has the reasons to stop sooner. Returns the fish that died.
 pub fn Game.pass_days(edit self, days: Count) -> List<Loss> {
   // However many days are skipped, a fish only dies if it gave warning before they began.
   claim @school.size + result.size == (old @school).size
@@ -58,7 +67,7 @@ pub fn Game.pass_days(edit self, days: Count) -> List<Loss> {
   }
 
   // However many days are skipped, every night begins with the flow that there was when they began.
-  claim before Game.end_day(bedtime) { bedtime.tank.flow() == (old @tank).flow() }
+  claim before Game.end_day(evening) { evening.tank.flow() == (old @tank).flow() }
 
   // Each skipped day gets today's ration, and days are only cut short for a reason.
   spec fed = pinches_fed(old @today)
@@ -71,10 +80,12 @@ pub fn Game.pass_days(edit self, days: Count) -> List<Loss> {
     or fed > @pinches
     or @tank.flow().percent < (old @tank).flow().percent
 
-  if @school.any(fish => fish.is_hiding) { return @end_day() }
+  bedtime = Bedtime {
+    ration: pinches_fed(@today),
+    flow: @tank.flow(),
+    had_hiding_fish: @school.any(fish => fish.is_hiding),
+  }
 
-  ration = pinches_fed(@today)
-  flow = @tank.flow()
   var losses = @end_day()
   for passed in 1..days {
     invariant @day() == (old self).day() + passed
@@ -84,9 +95,8 @@ pub fn Game.pass_days(edit self, days: Count) -> List<Loss> {
       any fish in old @school { fish.gave_warning(loss) }
     }
 
-    if not losses.is_empty() or @has_news() or ration > @pinches { break }
-    if @tank.flow().percent < flow.percent { break }
-    @give_ration(ration)
+    if @must_stop(bedtime, losses) { break }
+    @give_ration(bedtime.ration)
 
     // Nobody is in trouble, so nobody can die tonight.
     prove every fish in @school { not fish.is_in_trouble() }
