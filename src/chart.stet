@@ -132,7 +132,7 @@ pub fn draw(days: [Day]) -> Text {
   rule = "{" ".repeat(margin)} ├{"─".repeat(days.size)}┤\n"
   panels: List<Text> = [
     action_panel(days),
-    row("filter flow", days.map(day => flow_mark(day.flow)), "█ full"),
+    row("filter flow", days.map(day => flow_mark(day.morning_flow)), "█ full"),
     poison_panel(:ammonia, days.map(day => day.water.ammonia)),
     colony_panel("ammonia eaters", days.map(day => day.ammonia_eaters)),
     poison_panel(:nitrite, days.map(day => day.water.nitrite)),

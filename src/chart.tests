@@ -75,14 +75,14 @@ test "each panel draws its own quantity, to its own scale" {
       ..quiet_day,
       water: Water { ammonia: 13, nitrite: 1_600 },
       ammonia_eaters: 2_000,
-      flow: :slow,
+      morning_flow: :slow,
     },
     Day {
       ..quiet_day,
       outcomes: [:bought(:supply(:plant), 1), :bought(:supply(:starter), 1)],
       water: Water { nitrite: 1_000, nitrate: 2_500 },
       nitrite_eaters: 3_000,
-      flow: :trickle,
+      morning_flow: :trickle,
     },
     Day { ..quiet_day, water: Water { nitrate: 10_000 }, nitrite_eaters: 500 },
   ])

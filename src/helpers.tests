@@ -20,8 +20,7 @@ pub const quiet_day = Day {
   water: Water {},
   ammonia_eaters: 0,
   nitrite_eaters: 0,
-  flow: :full,
-  fish: 0,
+  morning_flow: :full,
   fish_in_trouble: [],
   losses: [],
 }

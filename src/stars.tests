@@ -93,7 +93,8 @@ test "the third star agrees with playing on, however hungry or frightened the fi
   _ = game.act(:buy(:supply(:food), 1))
   for _ in 0..7 { feed_and_sleep(edit game) }
   week = game.diary.last_items(8)
-  expect is_star_won == week.all(day => day.fish > 0 and day.fish_in_trouble.is_empty())
+  is_any_left = not game.school.is_empty()
+  expect is_star_won == (is_any_left and week.all(day => day.fish_in_trouble.is_empty()))
 }
 
 fn feed_and_sleep(edit game: Game) {
@@ -200,7 +201,8 @@ test "any trouble on the last morning loses the third star, as it does in the we
 test "a death on the last night loses the third star, though the survivors would be fine" {
   game = play([(36, "buy glimmerpip"), (39, "buy moonveil")], is_attentive: false)
   expect game.diary[41].losses.size == 1 and game.diary[41].fish_in_trouble.is_empty()
-  expect game.forecast(7).all(day => day.fish == 1 and day.fish_in_trouble.is_empty())
+  expect game.school.size == 1
+  expect game.forecast(7).all(day => day.losses.is_empty() and day.fish_in_trouble.is_empty())
   expect not is_won(:balanced, game)
 }
 

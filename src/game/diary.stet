@@ -1,15 +1,15 @@
 // The diary has a page for each day. The chart, the lessons and the stars are read from it.
 part of game
 
-// A page of the diary: what the player did, and how things stood on the next morning.
+// A page of the diary: what the player did, and how things stood on the next morning. If the day
+// wasn't finished, it has no bedtime, and the morning's fields hold how things stood at its end.
 pub data Day {
   outcomes: List<Outcome>,
-  bedtime_flow: Flow?,  // none if the day wasn't finished
+  bedtime_flow: Flow?,
   water: Water,
   ammonia_eaters: Micrograms,
   nitrite_eaters: Micrograms,
-  flow: Flow,
-  fish: Size,
+  morning_flow: Flow,
   fish_in_trouble: List<Fish>,  // in the order bought
   losses: List<Loss>,
 }
@@ -24,8 +24,7 @@ fn Game.page(self, bedtime_flow: Flow?, take losses: List<Loss>) -> Day {
     water: @tank.water(),
     ammonia_eaters: @tank.amount(:ammonia_eaters),
     nitrite_eaters: @tank.amount(:nitrite_eaters),
-    flow: @tank.flow(),
-    fish: @school.size,
+    morning_flow: @tank.flow(),
     fish_in_trouble: @school.filter(fish => fish.is_in_trouble()),
     losses,
   }

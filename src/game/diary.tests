@@ -15,7 +15,7 @@ test "a page has the next morning's flow, or the flow just now if its day isn't 
   _ = game.act(:feed(200))
   _ = game.end_day()
   _ = game.act(:rinse(:tank))
-  expect game.history().map(day => day.flow) == [:slow, :full]
+  expect game.history().map(day => day.morning_flow) == [:slow, :full]
 }
 
 test "a page has the flow that its night began with, if it has had one" {

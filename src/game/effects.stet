@@ -114,8 +114,7 @@ spec fn Day.shows(self, game: Game) -> Bool {
   @water == game.tank.water()
     and @ammonia_eaters == game.tank.amount(:ammonia_eaters)
     and @nitrite_eaters == game.tank.amount(:nitrite_eaters)
-    and @flow == game.tank.flow()
-    and @fish == game.school.size
+    and @morning_flow == game.tank.flow()
     and @fish_in_trouble == game.school.filter(fish => fish.is_in_trouble())
 }
 
