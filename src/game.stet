@@ -2,17 +2,11 @@
 part game/actions, game/checkpoint, game/diary, game/effects
 part game/forecast, game/night, game/skipping
 
+import ./calendar { last_day, offer_day, offer_dollars, weekly_dollars }
 import ./cycle
 import ./fish { Fish, Loss, Species, disturb, is_clean, share_food, sleep_all }
 import ./shop { Item }
 import ./tank { Flow, Mark, Micrograms, Percent, Pool, Tank, Water, WayIn, WayOut }
-
-pub const last_day = 42
-pub const weekly_dollars = 5
-
-// Dad pays once for a scrub, from this day on. It's a payday, so it can't be skipped.
-pub const offer_day = 29
-pub const offer_dollars = 10
 
 pub type Game {
   pub readonly tank: Tank = Tank.new(),
@@ -31,7 +25,7 @@ pub fn Game.new() -> Game { Game {} }
 
 pub fn Game.day(self) -> Int { @diary.size + 1 }
 pub fn Game.is_over(self) -> Bool { @day() > last_day }
-pub fn Game.is_payday(self) -> Bool { @day() % 7 == 1 and 1 < @day() <= last_day }
+pub fn Game.is_payday(self) -> Bool { calendar.is_payday(@day()) }
 pub fn Game.is_offer_open(self) -> Bool { @day() >= offer_day and not @has_taken_offer }
 pub fn Game.losses(self) -> List<Loss> { @diary.flat_map(day => day.losses) }
 

@@ -1,7 +1,8 @@
 // The welcome, the help and the shop's catalogue.
 import unicode
+import ./calendar { last_day, weekly_dollars }
 import ./fish { Species, gentle_percent }
-import ./game { Game, last_day, weekly_dollars }
+import ./game { Game }
 import ./prose { listed, paragraph }
 import ./shop { Supply, wished_for }
 

@@ -1,6 +1,7 @@
 // What the player sees through the glass each morning. None of it gives a number for the water.
+import ./calendar { last_day }
 import ./fish { Fish, Loss, Species }
-import ./game { Game, last_day }
+import ./game { Game }
 import ./prose { listed, paragraph }
 import ./tank { Flow }
 

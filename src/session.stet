@@ -1,16 +1,12 @@
 // Carries out the player's commands, and says what came of each.
+import ./calendar { last_day, offer_dollars, tip_day, weekly_dollars }
 import ./command { Command }
-import ./game {
-  Action, Checkpoint, Count, Game, Outcome, Refusal, last_day, offer_dollars, weekly_dollars,
-}
+import ./game { Action, Checkpoint, Count, Game, Outcome, Refusal }
 import ./pages
 import ./prose { listed, paragraph }
 import ./scene
 import ./shop { Item }
 import ./tank { Level, Water }
-
-// The tip about a last rinse first comes on this day. It's a payday, so it can't be skipped.
-const tip_day = 36
 
 // Something that can be taken back: what it's called, and how things stood just before it.
 type Step { name: Text, before: Checkpoint }
