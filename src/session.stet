@@ -1,7 +1,8 @@
 // Carries out the player's commands, and says what came of each.
-import ./calendar { last_day, offer_dollars, tip_day, weekly_dollars }
+import ./calendar { offer_dollars }
 import ./command { Command }
 import ./game { Action, Checkpoint, Count, Game, Outcome, Refusal }
+import ./news
 import ./pages
 import ./prose { listed, paragraph }
 import ./scene
@@ -135,30 +136,7 @@ fn Session.pass_days(edit self, days: Count) -> Text {
   @last_step = none
   first_day = @game.day()
   losses = @game.pass_days(days)
-  passed = @game.day() - first_day
-
-  var news = ""
-  if days > 1 { news.add("{passed.with_noun("day goes", "days go")} by.\n") }
-  for loss in losses { news.add(scene.describe_loss(loss)) }
-  if @game.is_over() { return "{news}The holidays are over.\n" }
-  if @game.is_payday() { news.add("Pocket money! You get ${weekly_dollars}.\n") }
-  if @game.is_payday() and @game.is_offer_open() { news.add(offer()) }
-  if @game.day() == tip_day or @game.day() == last_day { news.add(tip()) }
-  news + scene.describe(@game)
-}
-
-fn offer() -> Text {
-  paragraph(
-    "Dad peers into the tank. \"When did you last clean that filter? There's "
-      + "${offer_dollars} in it for you if you give the whole thing a proper scrub.\""
-  )
-}
-
-fn tip() -> Text {
-  paragraph(
-    "The woman at the shop has a tip. \"Your filter will go on clogging after the holidays. "
-      + "Rinse the sponge in tank water on day {last_day}, even if it isn't slow.\""
-  )
+  news.write(@game, days, @game.day() - first_day, losses)
 }
 
 fn describe_vacuuming(game: Game) -> Text {
