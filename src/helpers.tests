@@ -24,3 +24,34 @@ pub const quiet_day = Day {
   fish_in_trouble: [],
   losses: [],
 }
+
+// What a drawn game can type: each kind of action and purchase, and each way to end a day.
+pub table Line | text: Str {
+  feed         | "feed"
+  overfeed     | "feed 30"
+  glimmerpip   | "buy glimmerpip"
+  glimmerpips  | "buy 2 glimmerpips"
+  mudwhisker   | "buy mudwhisker"
+  emberfin     | "buy emberfin"
+  moonveil     | "buy moonveil"
+  plant        | "buy plant"
+  starter      | "buy starter"
+  strips       | "buy strips"
+  food         | "buy food"
+  small_change | "change 30"
+  big_change   | "change 90"
+  vacuum       | "vacuum"
+  tank_rinse   | "rinse tank"
+  tap_rinse    | "rinse tap"
+  scrub        | "scrub"
+  use_strip    | "test"
+  look         | "look"
+  undo         | "undo"
+  next         | "next"
+  skip         | "next 9"
+}
+
+// What's typed in a whole game: these lines, and then only skipping.
+pub fn script(lines: [Line]) -> List<Text> {
+  lines.map(line => line.text) + List.filled(42, "next 9")
+}
