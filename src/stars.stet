@@ -8,10 +8,10 @@ import ./shop { wished_for }
 const settling_nights = 7
 const unattended_nights = 7
 
-pub table Star | goal: Str {
-  wish_list    | "Every fish on your wish list has lived in the tank for a week."
-  no_losses    | "You kept fish for a week or more, and none died."
-  balanced     | "Your fish could go another week on food alone, with no distress."
+table Star  | goal: Str {
+  wish_list | "Every fish on your wish list has lived in the tank for a week."
+  no_losses | "You kept fish for a week or more, and none died."
+  balanced  | "Your fish could go another week on food alone, with no distress."
 }
 
 fn counts(fish: Fish) -> Bool {
@@ -28,18 +28,32 @@ fn is_calm(morning: Day) -> Bool {
   morning.fish_in_trouble.is_empty() and morning.losses.is_empty()
 }
 
-// The last morning is judged like those that would follow it.
-fn stays_safe_unattended(game: Game) -> Bool {
-  mornings = game.diary.last_items(1) + game.forecast(unattended_nights)
-  mornings.all(day => is_calm(day))
+// How the fish would do on food alone, from the last morning through the extra week.
+type Outlook = safe | trouble_already | trouble_ahead(nights: Size, morning: Day)
+
+fn outlook_for(game: Game) -> Outlook {
+  if game.diary.last() is some(morning) and not is_calm(morning) { return :trouble_already }
+  for at, morning in game.forecast(unattended_nights) {
+    if not is_calm(morning) { return :trouble_ahead(at + 1, morning) }
+  }
+
+  :safe
 }
 
-pub fn is_won(star: Star, game: Game) -> Bool {
-  game.school.any(fish => counts(fish)) and match star {
+// The third star and the reason for losing it both come from the outlook, so they always agree.
+// With no fish that counts, there's no outlook and no star.
+type Verdict { won: List<Star>, outlook: Outlook? }
+
+fn judge(game: Game) -> Verdict {
+  if not game.school.any(fish => counts(fish)) { return Verdict { won: [], outlook: none } }
+  outlook = outlook_for(game)
+  won = Star.all.filter(star => match star {
     :wish_list => has_wish_list(game.school)
     :no_losses => game.losses().is_empty()
-    :balanced => stays_safe_unattended(game)
-  }
+    :balanced => outlook is :safe
+  })
+
+  Verdict { won, outlook }
 }
 
 table remark(stars: Int) -> Str {
@@ -62,43 +76,36 @@ fn ailment(fish: Fish) -> Str {
   }
 }
 
-// Says what would go wrong first, if the extra week is all that loses the third star. A fish is
-// always in trouble before it dies, so that's never a death.
-fn foreseen_trouble(game: Game) -> Text {
-  if not game.school.any(fish => counts(fish)) { return "" }
-  if not game.diary.last_items(1).all(day => is_calm(day)) { return "" }
-  for at, day in game.forecast(unattended_nights) {
-    fish = day.fish_in_trouble.first() else continue
-    nights = (at + 1).with_noun("night", "nights")
-    sludge = if fish.is_in_distress() and day.had_slow_night() {
-      " Sludge would be slowing the filter by then."
-    } else {
-      ""
-    }
-
-    return paragraph(
-      "On food alone, {fish.name} would suffer from {ailment(fish)} after {nights}.{sludge}"
-    )
+// Says what would go wrong first, if the extra week is all that loses the third star.
+fn foreseen_trouble(verdict: Verdict) -> Text {
+  some(:trouble_ahead(nights, morning)) = verdict.outlook else return ""
+  fish = morning.fish_in_trouble.first() else panic("a fish is in trouble before it dies")
+  sludge = if fish.is_in_distress() and morning.had_slow_night() {
+    " Sludge would be slowing the filter by then."
+  } else {
+    ""
   }
 
-  ""
+  paragraph(
+    "On food alone, {fish.name} would suffer from {ailment(fish)} after "
+      + "{nights.with_noun("night", "nights")}.{sludge}"
+  )
 }
 
 pub fn write(game: Game) -> Text {
-  var lines = "", won = 0
+  verdict = judge(game)
+  var lines = ""
   for star in Star.all {
-    is_star_won = is_won(star, game)
-    if is_star_won { won += 1 }
-    lines.add("  {if is_star_won { "★ won   " } else { "☆ missed" }}  {star.goal}\n")
+    lines.add("  {if verdict.won.has(star) { "★ won   " } else { "☆ missed" }}  {star.goal}\n")
   }
 
-  "YOU WON {won} OF {Star.all.size} STARS\n{lines}"
+  "YOU WON {verdict.won.size} OF {Star.all.size} STARS\n{lines}"
     + roll_call(
       "Starving on the last morning, and so not counted",
       game.school,
       fish => fish.belly() is :starving,
     )
     + roll_call("In distress on the last morning", game.school, fish => fish.is_in_distress())
-    + foreseen_trouble(game)
-    + paragraph("You tell the woman at the shop. {remark(won)}")
+    + foreseen_trouble(verdict)
+    + paragraph("You tell the woman at the shop. {remark(verdict.won.size)}")
 }

@@ -4,10 +4,9 @@ import ./players { fishless, hasty, patient, play }
 import ./prose { listed, paragraph }
 import ./tank { Water }
 
-fn stars_for(plan: [(Int, Text)]) -> List<Star> {
-  game = play(plan, is_attentive: true)
-  Star.all.filter(star => is_won(star, game))
-}
+fn is_won(star: Star, game: Game) -> Bool { judge(game).won.has(star) }
+
+fn stars_for(plan: [(Int, Text)]) -> List<Star> { judge(play(plan, is_attentive: true)).won }
 
 test "both patient ways of playing win every star" {
   expect stars_for(each(patient, fishless())).size == 3
@@ -67,7 +66,7 @@ test "a tank counts as safe just if really playing on for a week shows no distre
   if each(false, true) { _ = game.act(:buy(:supply(:starter), 1)) }
   for _ in 0..each(0..=3) { feed_and_sleep(edit game) }
 
-  is_safe = stays_safe_unattended(game)
+  is_safe = outlook_for(game) is :safe
   for _ in 0..7 { feed_and_sleep(edit game) }
   expect is_safe == game.diary.last_items(8).all(day => day.fish_in_trouble.is_empty())
 }
