@@ -1,10 +1,7 @@
 // Accounts for every microgram of nitrogen, from the tank's record.
 import unicode
+import ./prose { to_three_places }
 import ./tank { Micrograms, Pool, Tank, WayIn, WayOut }
-
-fn milligrams(amount: Micrograms) -> Text {
-  "{(amount / 1000).with_commas()}.{(amount % 1000).zero_pad(3)}"
-}
 
 fn came_in(tank: Tank, way: WayIn) -> Micrograms {
   claim result == tank.total_in(way)
@@ -19,9 +16,9 @@ fn went_out(tank: Tank, way: WayOut) -> Micrograms {
 }
 
 fn section(title: Str, items: [(Str, Micrograms)]) -> List<List<Text>> {
-  var rows: List<List<Text>> = [[title, "", milligrams(items.sum(item => item.1))]]
+  var rows: List<List<Text>> = [[title, "", to_three_places(items.sum(item => item.1))]]
   for (label, amount) in items {
-    if amount > 0 { rows.push(["  {label}", milligrams(amount)]) }
+    if amount > 0 { rows.push(["  {label}", to_three_places(amount)]) }
   }
 
   rows

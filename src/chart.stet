@@ -1,7 +1,7 @@
 // Charts the hidden chemistry against what the player did, with a column for each day.
 import ./fish { Poison }
 import ./game { Day, percent_changed, pinches_fed }
-import ./prose { thousandths }
+import ./prose { down_to_two_places, to_nearest_tenth }
 import ./tank { Flow }
 
 const margin = 18
@@ -26,18 +26,14 @@ fn limit_row(label: Str, levels: [Int], limit: Int) -> Text {
   row(label, marks, "{F64(limit) / 1000.0} or more")
 }
 
-// A level in mg/L, to two places. It's rounded down, so it never seems to reach a limit too soon.
-fn reading(level: Int) -> Text {
-  "{(level / 1000).with_commas()}.{(level % 1000 / 10).zero_pad(2)}"
-}
-
-// The scale always reaches the poison's limit, so that a harmless trace looks like one.
+// The scale always reaches the poison's limit, so that a harmless trace looks like one. Levels
+// are rounded down, so that none seems to reach a limit too soon.
 fn poison_panel(poison: Poison, levels: [Int]) -> Text {
   peak_at = levels.find_max_by(level => level) else panic("a chart has at least one day")
   peak = levels[peak_at]
   top = max(peak, poison.limit)
-  row(poison.name.upper_ascii(), bars(levels, top, 4, 3), "{reading(top)} mg/L")
-    + row("peak {reading(peak)}", bars(levels, top, 4, 2))
+  row(poison.name.upper_ascii(), bars(levels, top, 4, 3), "{down_to_two_places(top)} mg/L")
+    + row("peak {down_to_two_places(peak)}", bars(levels, top, 4, 2))
     + row("on day {peak_at + 1}", bars(levels, top, 4, 1))
     + row("", bars(levels, top, 4, 0), "0")
     + limit_row("harmful to most", levels, poison.limit)
@@ -47,7 +43,8 @@ fn poison_panel(poison: Poison, levels: [Int]) -> Text {
 // The scale reaches a colony that could keep up with a modest tank.
 fn colony_panel(label: Str, cells: [Int]) -> Text {
   top = max(cells.max() else 0, 4_000)
-  row(label, bars(cells, top, 2, 1), "{thousandths(top)} mg") + row("", bars(cells, top, 2, 0), "0")
+  row(label, bars(cells, top, 2, 1), "{to_nearest_tenth(top)} mg")
+    + row("", bars(cells, top, 2, 0), "0")
 }
 
 fn digit(number: Int) -> Text {

@@ -1,7 +1,7 @@
 // Says in words what the chart shows.
 import ./fish { Loss }
 import ./game { Day, pinches_fed }
-import ./prose { bullet, listed, paragraph, thousandths }
+import ./prose { bullet, listed, paragraph, to_nearest_tenth }
 
 // A scrub or a tap rinse is only worth a mention if there was a colony to lose.
 const notable_bacteria = 1_000
@@ -13,7 +13,7 @@ fn scrubs(days: [Day]) -> Text {
       if outcome is :scrubbed(_, bacteria) and bacteria >= notable_bacteria {
         notes.add(
           bullet(
-            "On day {at + 1} you scrubbed away {thousandths(bacteria)} mg of bacteria, all but a "
+            "On day {at + 1} you scrubbed away {to_nearest_tenth(bacteria)} mg of bacteria, all but a "
               + "trace. The brown slime on the sponge was what kept the water safe."
           )
         )
@@ -31,7 +31,7 @@ fn tap_rinses(days: [Day]) -> Text {
       if outcome is :rinsed(:tap, killed) and killed >= notable_bacteria {
         notes.add(
           bullet(
-            "On day {at + 1} the tap's chlorine killed {thousandths(killed)} mg of bacteria. "
+            "On day {at + 1} the tap's chlorine killed {to_nearest_tenth(killed)} mg of bacteria. "
               + "Tank water would have spared most of them."
           )
         )

@@ -38,7 +38,7 @@ test "the lessons give each notable scrub, with the bacteria that were there as 
   for chore in chores {
     living = game.tank.amount(:ammonia_eaters) + game.tank.amount(:nitrite_eaters)
     if chore is :scrub and living >= 1_000 {
-      notes.push("On day {game.day()} you scrubbed away {thousandths(living)} mg")
+      notes.push("On day {game.day()} you scrubbed away {to_nearest_tenth(living)} mg")
     }
 
     match chore {

@@ -24,13 +24,20 @@ pub fn listed(names: [Text]) -> Text {
   }
 }
 
-// Writes thousandths as a decimal with one place, such as micrograms as milligrams.
-pub fn thousandths(amount: Size) -> Text {
-  tenths = (amount + 50) / 100
-  "{(tenths / 10).with_commas()}.{tenths % 10}"
+// Writes a whole number with a decimal point before its last few digits.
+fn with_point(digits: Size, places: Size) -> Text {
+  unit = 10.pow(places)
+  "{(digits / unit).with_commas()}.{(digits % unit).zero_pad(places)}"
 }
+
+// Each of these writes thousandths as a decimal, such as micrograms as milligrams.
+pub fn to_three_places(thousandths: Size) -> Text { with_point(thousandths, 3) }
+pub fn down_to_two_places(thousandths: Size) -> Text { with_point(thousandths / 10, 2) }
+pub fn to_nearest_tenth(thousandths: Size) -> Text { with_point((thousandths + 50) / 100, 1) }
 
 expect listed(["Pip"]) == "Pip"
 expect listed(["Pip", "Dot", "Fizz"]) == "Pip, Dot and Fizz"
-expect thousandths(1_234_950) == "1,235.0"
+expect to_three_places(1_234_009) == "1,234.009"
+expect down_to_two_places(1_234_099) == "1,234.09"
+expect to_nearest_tenth(1_234_950) == "1,235.0"
 expect bullet("word ".repeat(16)) == "  - {"word ".repeat(14)}word\n    word\n"
