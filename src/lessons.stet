@@ -1,45 +1,39 @@
 // Says in words what the chart shows.
 import ./fish { Loss }
-import ./game { Day, pinches_fed }
+import ./game { Day, Outcome, pinches_fed }
 import ./prose { bullet, listed, paragraph, to_nearest_tenth }
 
 // A scrub or a tap rinse is only worth a mention if there was a colony to lose.
 const notable_bacteria = 1_000
 
-fn scrubs(days: [Day]) -> Text {
+// A bullet for each outcome that has a lesson, in the order that they happened.
+fn lessons_by_day(days: [Day], lesson: fn(Outcome) -> Text?) -> Text {
   var notes = ""
   for at, day in days {
     for outcome in day.outcomes {
-      if outcome is :scrubbed(_, bacteria) and bacteria >= notable_bacteria {
-        notes.add(
-          bullet(
-            "On day {at + 1} you scrubbed away {to_nearest_tenth(bacteria)} mg of bacteria, all but a "
-              + "trace. The brown slime on the sponge was what kept the water safe."
-          )
-        )
-      }
+      if lesson(outcome) is some(text) { notes.add(bullet("On day {at + 1} {text}")) }
     }
   }
 
   notes
 }
 
-fn tap_rinses(days: [Day]) -> Text {
-  var notes = ""
-  for at, day in days {
-    for outcome in day.outcomes {
-      if outcome is :rinsed(:tap, killed) and killed >= notable_bacteria {
-        notes.add(
-          bullet(
-            "On day {at + 1} the tap's chlorine killed {to_nearest_tenth(killed)} mg of bacteria. "
-              + "Tank water would have spared most of them."
-          )
-        )
-      }
-    }
-  }
+fn scrubs(days: [Day]) -> Text {
+  lessons_by_day(days, outcome => match outcome {
+    :scrubbed(_, bacteria) if bacteria >= notable_bacteria =>
+      "you scrubbed away {to_nearest_tenth(bacteria)} mg of bacteria, all but a trace. "
+        + "The brown slime on the sponge was what kept the water safe."
+    else => none
+  })
+}
 
-  notes
+fn tap_rinses(days: [Day]) -> Text {
+  lessons_by_day(days, outcome => match outcome {
+    :rinsed(:tap, killed) if killed >= notable_bacteria =>
+      "the tap's chlorine killed {to_nearest_tenth(killed)} mg of bacteria. "
+        + "Tank water would have spared most of them."
+    else => none
+  })
 }
 
 fn clogging(days: [Day]) -> Text {
