@@ -29,7 +29,7 @@ const most_plant_growth = 24_000
 const most_algae_growth = 3_000
 
 // The most that the colony could eat tonight. Only the part that the flow reaches gets to feed.
-pub fn capacity(tank: Tank, colony: Colony) -> Micrograms {
+fn capacity(tank: Tank, colony: Colony) -> Micrograms {
   tank.part(colony.cells, tank.flow().percent) * colony.appetite
 }
 

@@ -111,9 +111,9 @@ test "the lamp limits the growth of plants and algae" {
   expect tank.amount(:plants) == 976_000 + 24_000 - 10_000 and tank.amount(:algae) == 3_000
 }
 
-test "a night only lets dust in and gas out" (amounts: [u32; 11]) {
+test "a night only lets dust in and gas out" (amounts: [u32; Pool.all.size]) {
   var tank = Tank.new()
   for pool in Pool.all { tank.add(:feeding, pool, amounts[Int(pool)]) }
   pass_night(edit tank)
-  expect tank.record[11..].all(entry => entry is :entered(:dust, 4) | :left(:gas, _))
+  expect tank.record[Pool.all.size..].all(entry => entry is :entered(:dust, 4) | :left(:gas, _))
 }

@@ -25,6 +25,9 @@ pub table Pool   | label: Str = name {
   plants
 }
 
+// A tank keeps an amount for each pool, in the table's order.
+const pool_count = Pool.all.size
+
 pub table WayIn | label: Str {
   feeding       | "food"
   new_fish      | "new fish"
@@ -61,7 +64,7 @@ spec fn gain(entry: Entry) -> Int {
   }
 }
 
-pub type Tank { pub readonly pools: [Micrograms; 11], pub readonly record: List<Entry> }
+pub type Tank { pub readonly pools: [Micrograms; pool_count], pub readonly record: List<Entry> }
   // The tank holds exactly what the record says came in, less what it says went out.
   claim @pools.sum() == @record.sum(entry => gain(entry))
   // The record is only ever added to, unless the whole tank goes back to how it was.
@@ -69,7 +72,7 @@ pub type Tank { pub readonly pools: [Micrograms; 11], pub readonly record: List<
     @record.size >= (old @record).size and @record[..(old @record).size] == old @record
   }
 
-pub fn Tank.new() -> Tank { Tank { pools: [0; 11], record: [] } }
+pub fn Tank.new() -> Tank { Tank { pools: [0; pool_count], record: [] } }
 
 pub fn Tank.amount(self, pool: Pool) -> Micrograms { @pools[Int(pool)] }
 
@@ -172,7 +175,7 @@ pub fn Tank.change_water(edit self, percent: Percent) {
 }
 
 // Enough to put a tank back as it was. The record can be very long, so only its size is kept.
-pub type Mark { pools: [Micrograms; 11], entries: Size }
+pub type Mark { pools: [Micrograms; pool_count], entries: Size }
 
 pub fn Tank.mark(self) -> Mark { Mark { pools: @pools, entries: @record.size } }
 
