@@ -14,7 +14,7 @@
 7. The filter never works worse in a night than I was last shown, however many days I skip, and
    whatever I undo.
 8. However many days I ask to skip, I'm shown each morning when a fish hides, and a ration given while
-   one was hiding is never repeated. The morning after day 42 is never shown, hiding or not.
+   one was hiding is never repeated. The morning after day 42 is never shown.
 9. After an undo, the game goes on exactly as it would have from just before the command that I took
    back, except that I can't undo a second step. So it never gets me anything for free: not Dad's
    money, a purchase or a strip's reading.
@@ -33,9 +33,7 @@
 - For `undo`, a command that changes nothing isn't a thing done: `look`, `shop`, `help`, a refused or
   unknown command, or a plain `feed` that no fish wants. `feed 3` always counts, and so does cleaning a
   tank that's already clean.
-- `next N` repeats the day's ration even if it's nothing. It stops early for pocket money, a death, a
-  fish that's in distress, starving or hiding, too little food, or a flow that's lower than at bedtime.
-  On a day when any fish is hiding, it passes just one night, even if other fish have eaten.
+- `next N` repeats the day's ration even if it's nothing, unless a fish is hiding.
 
 ### Money and the calendar
 - The game starts with 4 strips and 200 pinches of food. $5 arrives on days 8, 15, 22, 29 and 36.
@@ -51,8 +49,8 @@
   the water at once with `change 100`, and vacuum until the gravel is clean. While the flow is under
   100%, it also says to rinse the sponge in tank water. If any fish is starving, it adds that such a
   fish may not survive the fast.
-- An unfed fish begs after 2 nights, is starving after 6, and dies on the 10th. The hungriest eat
-  first, and equally hungry fish take turns. Two thirds of a full ration is enough to live on.
+- An unfed fish begs after 2 nights, is starving after 6, and dies on the 10th. Equally hungry fish
+  take turns to eat. Two thirds of a full ration is enough to live on.
 - A fish that's in the tank for changes of more than 50% in one day hides on the next, and eats nothing.
   The percentages are simply added up: a scrub counts as 100, and `rinse tank` as 10. Those two and
   `change` say "The fish bolt for cover." if any fish will hide. Its line says that it won't eat, after
@@ -89,10 +87,8 @@
 ### The stars
 - The last morning is the one after day 42's night. A fish counts if it has spent 7 nights in the tank
   and isn't starving on that morning, and no star is won without such a fish.
-- A finished game earns a star each for the whole wish list, for no deaths, and for a tank that could
-  go another week on food alone. In that extra week the food is free, and the filter goes on
-  clogging. A distressed, dying, starving or newly dead fish loses that star, on the last morning or any
-  of the seven after it.
+- In the third star's extra week the food is free, and the filter goes on clogging. A distressed,
+  dying, starving or newly dead fish loses that star, on the last morning or any of the seven after it.
 - After the stars, the verdict names every fish that's starving on the last morning, and then every one
   that's distressed or dying. Both lists are in the order bought, and include fish too new to count.
 - If the extra week alone loses the third star (a fish counts, and the last morning has no trouble or

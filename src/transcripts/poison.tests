@@ -5,7 +5,27 @@ import ../main { expect_in_order, transcript }
 
 with scenarios
 
-test "the README's careless game warns, then kills, and then says why" {
+test "the README's example prints what it shows" {
+  shown = """
+    You carry Opal home in a plastic bag, very carefully. You have $8 left.
+
+    You drop in 4 pinches. Every flake is eaten.
+
+    2 days go by.
+    == Day 3 of 42 == $8, 4 strips, 192 pinches of food
+    The glass is spotless, and the gravel is clean. The filter sponge is white.
+      ! Opal the moonveil is darting and scraping on the stones, gills red and
+          sore.
+
+    You dip a strip, and hold it against the chart on the box.
+      ammonia   light green   0.25 to 0.5 mg/L: too much for delicate fish
+      nitrite   white         none to speak of
+      nitrate   cream         none to speak of
+    """
+  expect transcript("buy moonveil, feed, next 7, test").contains(shown)
+}
+
+test "a careless game warns, then kills, and then says why" {
   output = transcript("buy 5 emberfins{", feed, next".repeat(4)}")
   expect_in_order(one_line(output), [
     "Your wish list is taped to the wall: 3 glimmerpips, 2 mudwhiskers, 2 emberfins and 1 moonveil.",
